@@ -1,0 +1,106 @@
+// The sheep that have jumped the fence, and how they clamber when the pen changes width.
+// Distances here are in sheep, across from the left fence and up from the ground.
+import ./motion { Point, ease_out, hops, mix, progress, quirk }
+import ./pen { Number, Place, Width, flock_size, place_of }
+
+pub const leap_ms = 1000
+pub const scramble_ms = 1300
+
+pub data Sheep {
+  number: Number,
+  jumped_at: Int,
+  stray: Point = Point {},  // How far from its place it was when the fence last moved.
+}
+
+pub type Heap {
+  pub readonly width: Width,
+  pub readonly sheep: List<Sheep> = [],
+  pub readonly clock: Int = 0,  // In milliseconds, as the other times are.
+  scrambled_at: Int = -scramble_ms,
+  stray_height: F64 = 0.0,  // How much too high the heap was when the fence last moved.
+}
+  // The sheep are numbered 1, 2, 3 and so on, with none skipped or doubled.
+  claim every i in 0..@sheep.size { @sheep[i].number == i + 1 }
+  claim @sheep.size <= flock_size
+
+pub fn Heap.new(width: Width) -> Heap { Heap { width } }
+
+pub fn Heap.is_full(self) -> Bool { @sheep.size == flock_size }
+
+pub fn Heap.is_settled(self) -> Bool { @clock - @scrambled_at >= scramble_ms }
+
+pub fn Heap.pass_time(edit self, ms: Size) { @clock += ms }
+
+// Lets the next sheep jump, if there's one left.
+pub fn Heap.admit(edit self) {
+  claim @sheep.size == min(old @sheep.size + 1, flock_size)
+
+  number = Number.of(@sheep.size + 1) else return
+
+  // In a scramble, it has to land on the heap as it is now, and then sink or rise with the rest.
+  @sheep.push(Sheep { number, jumped_at: @clock, stray: Point { y: @stray_height } })
+}
+
+// Each sheep sets off from wherever it is now, even if that's partway through the last scramble.
+pub fn Heap.set_width(edit self, width: Width) {
+  claim @width == width and @sheep.size == old @sheep.size
+
+  if width == @width { return }
+  self = Heap {
+    width,
+    sheep: @sheep.map(sheep => Sheep { ..sheep, stray: @stray_at(sheep, width) }),
+    clock: @clock,
+    scrambled_at: @clock,
+    stray_height: @height() - F64(@sheep.size) / F64(width),
+  }
+}
+
+fn Heap.stray_at(self, sheep: Sheep, width: Width) -> Point {
+  now = @spot_of(sheep)
+  goal = middle_of(place_of(sheep.number, width))
+  Point { x: now.x - goal.x, y: now.y - goal.y }
+}
+
+pub fn middle_of(place: Place) -> Point {
+  Point { x: F64(place.column) + 0.5, y: F64(place.row) + 0.5 }
+}
+
+// Where a sheep is now, or where it's heading if it's still in the air.
+pub fn Heap.spot_of(self, sheep: Sheep) -> Point {
+  claim if @is_settled() { identical(result, middle_of(place_of(sheep.number, @width))) }
+
+  goal = middle_of(place_of(sheep.number, @width))
+  if @is_settled() { return goal }
+  Point {
+    x: goal.x + sheep.stray.x * (1.0 - ease_out(@crossing(sheep))),
+    y: goal.y + sheep.stray.y * @climb_left() + 0.4 * @bounce_of(sheep),
+  }
+}
+
+// Whether a sheep is still on its way across the heap.
+pub fn Heap.is_clambering(self, sheep: Sheep) -> Bool {
+  sheep.stray.x.abs() > 0.1 and @crossing(sheep) < 1.0
+}
+
+// How high a sheep is in its hop over its neighbors, from 0 to 1.
+pub fn Heap.bounce_of(self, sheep: Sheep) -> F64 {
+  distance = sheep.stray.x.abs()
+  hops(@crossing(sheep), count: min(distance.ceil() + 1.0, 4.0)) * min(distance, 1.0)
+}
+
+// How many rows the sheep would fill if the top one were spread evenly.
+pub fn Heap.height(self) -> F64 {
+  F64(@sheep.size) / F64(@width) + @stray_height * @climb_left()
+}
+
+// Each sheep crosses the pen at its own speed.
+fn Heap.crossing(self, sheep: Sheep) -> F64 {
+  haste = mix(1.0, 1.6, quirk(sheep.number, 1))
+  min(progress(@clock - @scrambled_at, scramble_ms) * haste, 1.0)
+}
+
+// But they all climb in step. A tall heap can lose a hundred rows at one nudge, and the view, which
+// follows its top, would otherwise lose sight of them.
+fn Heap.climb_left(self) -> F64 {
+  1.0 - ease_out(progress(@clock - @scrambled_at, scramble_ms))
+}
