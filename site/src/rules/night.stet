@@ -1,0 +1,95 @@
+// One night's counting: the line of sheep that trots past the two bedrooms, the fence that can be
+// dragged, and the heap.
+import ./counts { Coat, Counts, Keeper, coat_from }
+import ./heap { Heap, leap_ms }
+import ./motion { mix }
+import ./pattern { Sign }
+import ./pen { flock_size, narrowest, widest }
+
+// The distance from one sheep in the line to the next, in the small steps that the line moves by.
+pub const gap = 1000
+
+pub table Pace | label: Str | sheep_a_second: Size {
+  amble        | "Amble"    | 1
+  trot         | "Trot"     | 3
+  stampede     | "Stampede" | 14
+}
+
+// How far before the jump each keeper's brush comes down.
+pub table station_of(keeper: Keeper) -> Int {
+  :baker  => 4500
+  :barber => 1500
+}
+
+pub type Night {
+  pub readonly counts: Counts,
+  pub readonly heap: Heap,
+  pub readonly stride: Size = 0,  // How far the line has moved since the last sheep jumped.
+
+  // Where the fence stands, in sheep from the left. It glides, so it's often between two widths.
+  pub readonly fence: F64,
+  held_at: F64? = none,
+}
+
+// Begins with `head_start` sheep already lying in the pen.
+pub fn Night.new(sign: Sign, head_start: Int = 0) -> Night {
+  var pile = Heap(sign.width)
+  for _ in 0..head_start { pile.admit() }
+  pile.pass_time(10 * leap_ms)
+  Night { counts: sign.counts, heap: pile, fence: F64(sign.width) }
+}
+
+pub fn Night.sign(self) -> Sign { Sign { counts: @counts, width: @heap.width } }
+
+pub fn Night.set_sign(edit self, sign: Sign) {
+  claim @sign() == sign and @heap.sheep.size == old @heap.sheep.size
+
+  @counts = sign.counts
+  @heap.set_width(sign.width)
+  @held_at = none
+}
+
+// The fence follows the hand, and the rows take the nearest whole number of sheep.
+pub fn Night.hold_fence(edit self, span: F64) {
+  @held_at = span.clamp(F64(narrowest), F64(widest))
+  @heap.set_width(span.round().to_int_clamped(narrowest, widest))
+}
+
+pub fn Night.release_fence(edit self) { @held_at = none }
+
+// With no pace the line waits, but those who have jumped still land and clamber.
+pub fn Night.advance(edit self, ms: u16, pace: Pace?) {
+  claim @sign() == old @sign()
+
+  @heap.pass_time(ms)
+  @fence = mix(@held_at else F64(@heap.width), @fence, (F64(ms) / -90.0).exp())
+  @stride += Int(ms) * (pace?.sheep_a_second else 0)
+  for _ in 0..@stride / gap { @heap.admit() }
+  @stride = if @heap.is_full() { 0 } else { @stride % gap }
+}
+
+// How far a sheep that's still in the line has to go before it jumps.
+pub fn Night.distance_to_jump(self, number: Int) -> Int {
+  (number - @heap.sheep.size) * gap - @stride
+}
+
+// A sheep only has a keeper's paint once it has passed their brush.
+pub fn Night.coat_of(self, number: pen.Number) -> Coat {
+  claim if number <= @heap.sheep.size { result == @counts.coat_of(number) }
+
+  coat_from(@has_paint(number, :baker), @has_paint(number, :barber))
+}
+
+fn Night.has_paint(self, number: pen.Number, keeper: Keeper) -> Bool {
+  @counts.is_claimed(number, keeper) and @distance_to_jump(number) <= station_of(keeper)
+}
+
+// How many sheep have come down in the pen. They land in the order that they jumped.
+pub fn Night.landed_count(self) -> Int {
+  @heap.sheep.partition_point(sheep => @heap.clock - sheep.jumped_at >= leap_ms)
+}
+
+pub fn Night.is_over(self) -> Bool { @landed_count() == flock_size }
+
+// The heap's height in rows. It counts part of the next sheep, so that it grows without jerks.
+pub fn Night.height(self) -> F64 { @heap.height() + F64(@stride) / F64(gap) / @fence }
