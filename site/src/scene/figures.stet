@@ -1,0 +1,132 @@
+// Poses each sheep that's in view, so that painting has nothing left to decide.
+import math
+import ../rules/counts { Coat }
+import ../rules/heap { Sheep, leap_ms }
+import ../rules/motion { Point, hops, mix, progress, quirk }
+import ../rules/night { Night, gap }
+import ../rules/pen { Number, flock_size }
+import ./shot { Shot }
+
+const walker_width = 58.0
+
+pub type Mood = calm | nosy | blinking | startled | gleeful | smug | cross | squashed | dizzy
+
+pub data Figure {
+  number: Number,
+  coat: Coat,
+  at: Point,
+  width: F64,
+  mood: Mood,
+  tilt: F64 = 0.0,
+  squash: F64 = 0.0,  // The share of its height that has been turned into width.
+  kick: F64? = none,  // How far its legs are swung out, or none if they're tucked in.
+}
+
+// Every sheep in view, from the back to the front.
+pub fn figures(night: Night, shot: Shot) -> List<Figure> {
+  var lying = List<Figure>(), moving = walkers(night, shot)
+
+  // A face is at the top right, so this order leaves each one clear of its neighbors' wool.
+  for sheep in reverse night.heap.sheep {
+    at = shot.locate(night.heap.spot_of(sheep))
+    age = night.heap.clock - sheep.jumped_at
+    if age < leap_ms {
+      moving.push(leaper(night, shot, sheep.number, at, progress(age, leap_ms)))
+    } else if -shot.row_height < at.y < shot.stage.height + shot.row_height {
+      figure = lodger(night, shot, sheep, at)
+      if figure.kick is none { lying.push(figure) } else { moving.push(figure) }
+    }
+  }
+
+  lying + moving
+}
+
+// The sheep that are still in the line.
+fn walkers(night: Night, shot: Shot) -> List<Figure> {
+  var line = List<Figure>()
+  for number in night.heap.sheep.size + 1..=flock_size {
+    distance = night.distance_to_jump(number)
+    x = shot.stage.line_x(distance)
+    if x < -walker_width { break }
+    gait = (F64(distance) / F64(gap) * 4.7).sin()
+    line.push(Figure {
+      number,
+      coat: night.coat_of(number),
+      at: Point { x, y: walking_y(shot) - 5.0 * gait.abs() },
+      width: walker_width,
+      mood: with_blinks(:calm, number, night.heap.clock),
+      tilt: 0.05 * gait,
+      kick: 0.5 * gait,
+    })
+  }
+
+  line
+}
+
+fn walking_y(shot: Shot) -> F64 { shot.lane_y - 28.0 }
+
+// A sheep that's `share` of the way through its leap over the fence.
+fn leaper(night: Night, shot: Shot, number: Number, goal: Point, share: F64) -> Figure {
+  (x, y) = (shot.stage.line_x(0), walking_y(shot))
+  somersault = if quirk(number, 2) < 0.12 { math.tau * share } else { 0.0 }
+  Figure {
+    number,
+    coat: night.coat_of(number),
+    at: Point {
+      x: bezier(x, x + 70.0, max(goal.x - 60.0, x + 190.0), goal.x, share),
+      y: bezier(y, y - 150.0, y - 40.0, goal.y, share),
+    },
+    width: mix(walker_width, shot.sheep_width, share),
+    mood: if share < 0.6 { :gleeful } else { :startled },
+    tilt: somersault - 0.45 * (share * math.tau).sin(),
+    kick: 1.1 * hops(share),
+  }
+}
+
+fn bezier(from: F64, first_pull: F64, second_pull: F64, to: F64, share: F64) -> F64 {
+  middle = mix(first_pull, second_pull, share)
+  early = mix(mix(from, first_pull, share), middle, share)
+  late = mix(middle, mix(second_pull, to, share), share)
+  mix(early, late, share)
+}
+
+// A sheep that has landed, and is either lying in its place or clambering to a new one.
+fn lodger(night: Night, shot: Shot, sheep: Sheep, at: Point) -> Figure {
+  (number, clock) = (sheep.number, night.heap.clock)
+  coat = night.coat_of(number)
+  load = (night.heap.sheep.size - number) / night.heap.width
+  breath = 0.015 * (F64(clock) / 520.0 + 9.0 * quirk(number, 3)).sin()
+  lying = Figure {
+    number,
+    coat,
+    at,
+    width: shot.sheep_width,
+    mood: with_blinks(resting_mood(number, coat, load), number, clock),
+    tilt: 0.12 * (quirk(number, 4) - 0.5),
+    squash: breath + 0.22 * hops(progress(clock - sheep.jumped_at - leap_ms, 220)),
+  }
+
+  if not night.heap.is_clambering(sheep) { return lying }
+  Figure {
+    ..lying,
+    mood: :startled,
+    tilt: lying.tilt + (quirk(number, 5) - 0.5) * night.heap.bounce_of(sheep),
+    kick: 0.8 * (F64(clock) / 45.0 + F64(number)).sin(),
+  }
+}
+
+// `load` is how many sheep are on top of this one. Some put up with more than others do.
+fn resting_mood(number: Number, coat: Coat, load: Int) -> Mood {
+  if coat == :gold { return :smug }
+  temper = quirk(number, 6)
+  if F64(load) < mix(2.0, 8.0, quirk(number, 7)) {
+    return if temper < 0.6 { :calm } else { :nosy }
+  }
+
+  if temper < 0.5 { :cross } else if temper < 0.82 { :squashed } else { :dizzy }
+}
+
+fn with_blinks(mood: Mood, number: Number, clock: Int) -> Mood {
+  period = 2600 + number * 397 % 2500
+  if (clock + number * 761) % period < 150 { :blinking } else { mood }
+}

@@ -1,0 +1,38 @@
+import ../rules/pattern { Sign }
+import ./stage { Stage }
+
+const screens = [Stage(1280.0, 660.0), Stage(390.0, 560.0), Stage(2560.0, 700.0)]
+
+test "the sheep in view read like a page from the bottom up" (sign: Sign, count: Number) {
+  night = Night(sign, head_start: count)
+  for stage in screens {
+    shot = Shot(stage, night)
+    lying = figures(night, shot).filter(figure => figure.kick is none)
+    seen = lying.sorted_by(figure => (-figure.at.y, figure.at.x))
+    for i, figure in seen {
+      expect figure.number == count - seen.size + 1 + i
+      expect figure.coat == sign.counts.coat_of(figure.number)
+      expect stage.pen_left < figure.at.x < shot.fence_x
+    }
+
+    // Only sheep that are below the screen are left out, and the top of the heap is in view.
+    expect seen[0].number == 1 or seen[0].at.y > stage.height - 0.001
+    expect stage.lane_y < seen[seen.size - 1].at.y < stage.floor_y()
+  }
+}
+
+test "no sheep is drawn twice or dropped as it goes from the line to the air to the heap" {
+  var night = Night(Sign(3, 4, 9))
+  for frame in 0..200 {
+    night.advance(16, :stampede)
+    if frame % 30 == 0 { night.hold_fence(F64(8 + frame % 7)) }
+    numbers = figures(night, Shot(screens[0], night)).map(figure => Int(figure.number)).sorted()
+    expect numbers.size > night.heap.sheep.size + 5
+    expect numbers == List.filled_by(numbers.size, i => i + 1)
+  }
+}
+
+test "sheep on top are content, and those at the bottom aren't" (number: Number) {
+  expect resting_mood(number, :white, 1) is :calm | :nosy
+  expect resting_mood(number, :white, 8) is :cross | :squashed | :dizzy
+}
