@@ -1,0 +1,25 @@
+// Paints a whole frame, from the back to the front.
+import browser
+import ../rules/night { Night }
+import ../scene/figures { figures }
+import ../scene/shot { Shot }
+import ../scene/stage { Stage }
+import ./brush { Brush }
+import ./sheep { paint_sheep }
+
+pub fn paint_picture(canvas: HTMLCanvasElement, night: Night, shot: Shot) {
+  brush = brush_for(canvas, shot.stage) else return
+  brush.block("#1c1b45", 0.0, 0.0, shot.stage.width, shot.stage.height)
+  for figure in figures(night, shot) { paint_sheep(brush, figure) }
+}
+
+// Gives the canvas as many pixels as it covers on the screen, and a brush that works in units.
+fn brush_for(canvas: HTMLCanvasElement, stage: Stage) -> Brush? {
+  density = stage.scale * window.device_pixel_ratio
+  (across, down) = ((stage.width * density).round(), (stage.height * density).round())
+  if F64(canvas.width) != across { canvas.width = across }
+  if F64(canvas.height) != down { canvas.height = down }
+  context = try canvas.get_context("2d", alpha: false)
+  context.set_transform(density, 0, 0, density, 0, 0)
+  Brush { context, density }
+}

@@ -1,0 +1,36 @@
+// Pictures that are painted once and then copied, since a frame has hundreds of sheep.
+import browser
+import ./brush { Brush }
+
+// The part of the plane that a picture covers.
+pub data Bounds { left: F64, top: F64, width: F64, height: F64 }
+
+pub fn centered(width: F64, height: F64) -> Bounds {
+  Bounds { left: -width / 2.0, top: -height / 2.0, width, height }
+}
+
+var pictures = Map<Text, HTMLCanvasElement>()
+var painted_density = 0.0
+
+// Draws the picture called `name`, which has to say everything that `paint` depends on.
+pub fn stamp(brush: Brush, name: Str, bounds: Bounds, paint: fn(Brush)) {
+  if brush.density != @painted_density {
+    @pictures = Map()
+    @painted_density = brush.density
+  }
+
+  if not @pictures.has(name) { @pictures[name] = new_picture(brush.density, bounds, paint) }
+  brush.context.draw_image(@pictures[name], bounds.left, bounds.top, bounds.width, bounds.height)
+}
+
+fn new_picture(density: F64, bounds: Bounds, paint: fn(Brush)) -> HTMLCanvasElement {
+  (across, down) = ((bounds.width * density).ceil(), (bounds.height * density).ceil())
+  canvas = document.create_element("canvas")
+  canvas.width = across
+  canvas.height = down
+  context = canvas.get_context("2d") else panic("a new canvas has a 2D context")
+  context.scale(across / bounds.width, down / bounds.height)
+  context.translate(-bounds.left, -bounds.top)
+  paint(Brush { context, density })
+  canvas
+}
