@@ -2,9 +2,103 @@
 
 @palette { color: #f7bf2a }
 
-body { margin: 0; background: #17122b; }
+:root {
+  --board: #1a142b;
+  --cream: #fff5de;
+  --gold: #f7bf2a;
+  --faint: #c9bddb;
+  --font-sans: "Iowan Old Style", "Palatino Linotype", Palatino, Georgia, "Liberation Serif", serif;
+  --font-heading: var(--font-sans);
+}
 
-main { display: grid; grid-template: minmax(16rem, 1fr) auto / minmax(0, 1fr); height: 100dvh; }
+body { margin: 0; background: var(--board); }
+
+main {
+  display: grid;
+  grid-template: minmax(15rem, 1fr) auto / minmax(0, 1fr);
+  height: 100dvh;
+  background: var(--board);
+  color: var(--cream);
+}
 
 .street { position: relative; overflow: hidden; }
 .street canvas { position: absolute; inset: 0; width: 100%; height: 100%; }
+
+.board {
+  display: grid;
+  gap: 0.55rem;
+  padding: 0.65rem max(1rem, 50vw - 46rem);
+  border-top: 4px double #b98c2c;
+  font-variant-numeric: lining-nums tabular-nums;
+}
+
+.board p { margin: 0; }
+
+.dials { display: grid; grid-template-columns: auto repeat(3, 1fr); gap: 0.7rem; align-items: center; }
+
+h1 {
+  margin: 0 0.6rem 0 0;
+  font: italic 700 1.3rem/1.05 var(--font-heading);
+  text-align: center;
+  text-shadow: 1px 1px #8c1f2b, 2px 2px #8c1f2b;
+}
+
+h1 span { display: block; font-size: 1.4em; color: var(--gold); }
+
+.dial {
+  display: grid;
+  grid-template-columns: auto 1fr auto;
+  align-items: center;
+  align-self: stretch;
+  gap: 0.3rem;
+  padding: 0.35rem 0.55rem;
+  border: 1px solid color-mix(in srgb, var(--paint) 65%, var(--board));
+  border-radius: 2rem;
+  background: color-mix(in srgb, var(--paint) 17%, var(--board));
+  text-align: center;
+}
+
+.dial.baker { --paint: #dd3b36; --tint: #ff9485; --on-paint: white; }
+.dial.barber { --paint: #2f6fdc; --tint: #93bdff; --on-paint: white; }
+.dial.pen { --paint: var(--gold); --tint: var(--gold); --on-paint: var(--board); }
+.dial p { font-size: 1.05rem; line-height: 1.2; }
+.dial b { font-size: 1.45em; font-style: italic; color: var(--tint); }
+.dial small { display: block; font-size: 0.85rem; line-height: 1.2; color: var(--faint); }
+
+.dial button {
+  width: 2.5rem;
+  height: 2.5rem;
+  min-height: 0;
+  padding: 0;
+  border: 0;
+  border-radius: 50%;
+  background: var(--paint);
+  color: var(--on-paint);
+  touch-action: manipulation;
+}
+
+.dial button:hover:enabled { filter: brightness(1.15); }
+.dial button:disabled { opacity: 0.3; }
+.dial svg { stroke-width: 3.5; }
+
+.tools, .playback, .paces { display: flex; align-items: center; gap: 0.3rem; }
+.tools { flex-wrap: wrap; justify-content: space-between; }
+.paces { gap: 0; margin-inline: 0.3rem; }
+.tally { color: var(--faint); white-space: nowrap; }
+.pause { min-width: 5.4rem; }
+
+.tools button {
+  min-height: 2rem;
+  padding: 0 0.7rem;
+  border: 1px solid #4b3e68;
+  border-radius: 1rem;
+  background: none;
+  color: var(--cream);
+  font-size: 0.92rem;
+  white-space: nowrap;
+}
+
+.tools button:hover { background: #33284f; }
+.tools button[aria-pressed="true"] { border-color: var(--cream); background: var(--cream); color: var(--board); }
+.paces button:not(:first-child) { border-left: 0; border-start-start-radius: 0; border-end-start-radius: 0; }
+.paces button:not(:last-child) { border-start-end-radius: 0; border-end-end-radius: 0; }

@@ -1,5 +1,5 @@
 // Reads the picture back from the canvas's pixels.
-import test_tabs { BrowserTab, TestColor, css }
+import test_tabs { BrowserTab, TestColor, css, open_blank_tab, wait }
 import ./scene/stage { Stage }
 
 pub fn stage_of(tab: BrowserTab) -> Stage {
@@ -29,4 +29,13 @@ pub fn coats_in_row(tab: BrowserTab, row: Int, width: Int) -> Text {
       letter_for(tab.color_at(css("canvas"), x * stage.scale, y * stage.scale))
     })
     .join("")
+}
+
+// Opens the page with few frames a second, which keeps tests quick, and lets it draw the first.
+pub fn open_street(address: Str = "/") -> BrowserTab {
+  tab = open_blank_tab()
+  tab.set_frame_rate(5)
+  tab.visit(address)
+  wait(450ms)
+  tab
 }

@@ -1,6 +1,8 @@
 // What the page knows, and the ways in which a visitor can change it.
-import ./rules/night { Night }
+import ./rules/counts { Count, Keeper }
+import ./rules/night { Night, Pace }
 import ./rules/pattern { Sign }
+import ./rules/pen { Width }
 import ./scene/shot { Shot }
 import ./scene/stage { Stage }
 
@@ -10,9 +12,40 @@ const usual_sign = Sign(3, 4, 9)
 
 pub var night = Night(usual_sign, head_start: opening_rows * usual_sign.width)
 pub var stage = Stage(1280.0, 660.0)
+pub var pace = Pace.trot
+pub var is_paused = false
 
+pub live sign = @night.sign()
+pub live landed_count = @night.landed_count()
 pub live shot = Shot(@stage, @night)
 
-pub fn advance(ms: u16) { @night.advance(ms, :trot) }
+pub fn advance(ms: u16) {
+  @night.advance(ms, if @is_paused { none } else { @pace })
+}
 
 pub fn resize(across: F64, down: F64) { @stage = Stage(across, down) }
+
+pub fn set_count(keeper: Keeper, count: Count) {
+  var changed = copy @sign
+  match keeper {
+    :baker => changed.counts.baker = count
+    :barber => changed.counts.barber = count
+  }
+
+  @night.set_sign(changed)
+}
+
+pub fn set_width(width: Width) { @night.set_sign(Sign { ..@sign, width }) }
+
+// Whoever chooses a pace wants the sheep to move, so this ends a pause.
+pub fn set_pace(chosen: Pace) {
+  @pace = chosen
+  @is_paused = false
+}
+
+pub fn toggle_pause() { @is_paused = not @is_paused }
+
+pub fn start_over() {
+  @night = Night(@sign)
+  @is_paused = false
+}

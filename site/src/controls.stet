@@ -1,0 +1,91 @@
+// The board under the picture.
+import icons { Icon }
+import ./rules/captions { caption_for, gold_caption, ordinal }
+import ./rules/counts { Keeper, highest_count, lowest_count }
+import ./rules/night { Pace }
+import ./rules/pen { flock_size, narrowest, widest }
+import ./state
+
+pub view Controls() {
+  <div class="board">
+    <div class="dials">
+      <h1>"Two Shopkeepers " <span>"Count Sheep"</span></h1>
+      <CountDial keeper={:baker}/>
+      <CountDial keeper={:barber}/>
+      <Dial
+        class="pen"
+        name="the pen's width"
+        number={state.sign.width}
+        least={narrowest}
+        most={widest}
+        caption={gold_caption(state.sign)}
+        on.turn={state.set_width(value)}
+      >
+        "The pen is " <b>"{state.sign.width}"</b> " sheep wide"
+      </Dial>
+    </div>
+    <div class="tools">
+      <Playback/>
+    </div>
+  </div>
+}
+
+view CountDial(keeper: Keeper) {
+  <Dial
+    class="{keeper.name}"
+    name="the {keeper.name}'s count"
+    number={state.sign.counts.by(keeper)}
+    least={lowest_count}
+    most={highest_count}
+    caption={caption_for(state.sign, keeper)}
+    on.turn={state.set_count(keeper, value)}
+  >
+    "The {keeper.name} paints every " <b>{ordinal(state.sign.counts.by(keeper))}</b>
+  </Dial>
+}
+
+view Dial(
+  name: Str,
+  number: Int,
+  least: Int,
+  most: Int,
+  caption: Str,
+  children: view(),
+  on.turn: Int,
+  ...div,
+) {
+  <div class="dial" ...>
+    <button aria-label="Decrease {name}" disabled={number == least} on.click={on.turn(number - 1)}>
+      <Icon name={icons.minus}/>
+    </button>
+    <div aria-live="polite" aria-atomic="true">
+      <p>children()</p>
+      <small>{caption}</small>
+    </div>
+    <button aria-label="Increase {name}" disabled={number == most} on.click={on.turn(number + 1)}>
+      <Icon name={icons.plus}/>
+    </button>
+  </div>
+}
+
+view Playback() {
+  <div class="playback">
+    <p class="tally">"{state.landed_count} of {flock_size} sheep"</p>
+    <div class="paces" role="group" aria-label="Pace">
+      for pace in Pace.all {
+        <button aria-pressed={pace == state.pace} on.click={state.set_pace(pace)}>
+          {pace.label}
+        </button>
+      }
+    </div>
+    <button class="pause" on.click={state.toggle_pause()}>
+      <Icon name={if state.is_paused { icons.play } else { icons.pause }}/>
+      <span>
+        if state.is_paused { "Go on" } else { "Pause" }
+      </span>
+    </button>
+    <button on.click={state.start_over()}>
+      <Icon name={icons.rotate_ccw}/><span>"Start over"</span>
+    </button>
+  </div>
+}
