@@ -24,6 +24,46 @@ main {
 .street { position: relative; overflow: hidden; }
 .street canvas { position: absolute; inset: 0; width: 100%; height: 100%; }
 
+.fence {
+  position: absolute;
+  bottom: 0;
+  width: 3rem;
+  translate: -50%;
+  outline: none;
+  cursor: ew-resize;
+}
+
+/* The brass knob. */
+.fence::before {
+  content: "";
+  position: absolute;
+  top: 2.4rem;
+  left: 50%;
+  width: clamp(1.9rem, 4vw, 2.9rem);
+  aspect-ratio: 1;
+  translate: -50%;
+  border: 2px solid #221a33;
+  border-radius: 50%;
+  background: url(./arrows.svg) center / 72% no-repeat, radial-gradient(at 35% 30%, #ffee9c, var(--gold) 50%, #bf7c12);
+  transition: scale 0.15s;
+}
+
+.fence:hover::before, .fence.dragging::before { scale: 1.15; }
+.fence:focus-visible::before { outline: 3px solid var(--cream); }
+
+.fence[data-hint]::after {
+  content: attr(data-hint);
+  position: absolute;
+  top: 2.75rem;
+  right: 3.4rem;
+  padding: 0.15rem 0.7rem;
+  border-radius: 1rem;
+  background: #1a142bcc;
+  color: var(--gold);
+  font: italic 700 clamp(0.9rem, 2vw, 1.25rem)/1.4 var(--font-heading);
+  white-space: nowrap;
+}
+
 .board {
   display: grid;
   gap: 0.55rem;

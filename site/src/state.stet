@@ -37,6 +37,10 @@ pub fn set_count(keeper: Keeper, count: Count) {
 
 pub fn set_width(width: Width) { @night.set_sign(Sign { ..@sign, width }) }
 
+pub fn hold_fence(span: F64) { @night.hold_fence(span) }
+
+pub fn release_fence() { @night.release_fence() }
+
 // Whoever chooses a pace wants the sheep to move, so this ends a pause.
 pub fn set_pace(chosen: Pace) {
   @pace = chosen

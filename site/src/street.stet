@@ -1,5 +1,6 @@
 // The canvas, and the loop that keeps it moving.
 import browser
+import ./handle { FenceHandle }
 import ./paint/picture { paint_picture }
 import ./state
 
@@ -29,5 +30,6 @@ pub view Street() {
       aria-label="A heap of numbered sheep"
       on.mount={await animate(element)}
     ></canvas>
+    <FenceHandle/>
   </div>
 }

@@ -5,11 +5,14 @@ import ../scene/figures { figures }
 import ../scene/shot { Shot }
 import ../scene/stage { Stage }
 import ./brush { Brush }
+import ./fences { paint_fences, paint_gate }
 import ./sheep { paint_sheep }
 
 pub fn paint_picture(canvas: HTMLCanvasElement, night: Night, shot: Shot) {
   brush = brush_for(canvas, shot.stage) else return
   brush.block("#1c1b45", 0.0, 0.0, shot.stage.width, shot.stage.height)
+  paint_fences(brush, shot)
+  paint_gate(brush, shot)
   for figure in figures(night, shot) { paint_sheep(brush, figure) }
 }
 
