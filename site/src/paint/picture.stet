@@ -7,11 +7,13 @@ import ../scene/stage { Stage }
 import ./brush { Brush }
 import ./fences { paint_fences, paint_gate }
 import ./sheep { paint_sheep }
+import ./sky { paint_lane, paint_sky }
 
 pub fn paint_picture(canvas: HTMLCanvasElement, night: Night, shot: Shot) {
   brush = brush_for(canvas, shot.stage) else return
-  brush.block("#1c1b45", 0.0, 0.0, shot.stage.width, shot.stage.height)
+  paint_sky(brush, night, shot)
   paint_fences(brush, shot)
+  paint_lane(brush, shot)
   paint_gate(brush, shot)
   for figure in figures(night, shot) { paint_sheep(brush, figure) }
 }
