@@ -19,3 +19,8 @@ pub table shade_of(keeper: Keeper) -> Str {
   :baker  => "#8c1f2b"
   :barber => "#1b3d8f"
 }
+
+pub table wall_of(keeper: Keeper) -> Str {
+  :baker  => "#d9a58b"
+  :barber => "#93aec6"
+}

@@ -6,14 +6,16 @@ import ./brush { Brush }
 // `streak` is the color that shows where the bristles have parted.
 pub data Inks { face: Text, streak: Text, shadow: Text }
 
-// `nib` is half the width of the brush, and `hair` is the width of its thinnest line.
-pub data Hand { nib: F64, hair: F64, slant: F64, shadow_depth: F64 }
+// `nib` is half the width of the brush, and `hair` is the width of its thinnest line. A line of
+// text with an `arch` drops by that much times the square of the distance from its middle.
+pub data Hand { nib: F64, hair: F64, slant: F64, shadow_depth: F64, arch: F64 = 0.0 }
 
 pub const numerals = Hand { nib: 2.1, hair: 3.0, slant: 0.1, shadow_depth: 3.0 }
+pub const script = Hand { nib: 1.7, hair: 1.5, slant: 0.22, shadow_depth: 2.2 }
 
 // The text is centered on the origin, and stands on it.
 pub fn write(brush: Brush, text: Str, hand: Hand, inks: Inks) {
-  path = path_of(text, hand.slant)
+  path = path_of(text, hand)
   for step in 1..=3 {
     depth = hand.shadow_depth * F64(step) / 3.0
     brush.at(depth, depth, () => sweep(brush, path, hand, inks.shadow))
@@ -28,12 +30,18 @@ pub fn write(brush: Brush, text: Str, hand: Hand, inks: Inks) {
   }
 }
 
-fn path_of(text: Str, slant: F64) -> Path2D {
+fn path_of(text: Str, hand: Hand) -> Path2D {
   path = Path2D()
   var x = -width_of(text) / 2.0
   for letter in text.chars {
     glyph = glyph_of(letter)
-    path.add_path(Path2D(glyph.strokes), c: -slant, e: x)
+    path.add_path(
+      Path2D(glyph.strokes),
+      b: 2.0 * hand.arch * x,
+      c: -hand.slant,
+      e: x,
+      f: hand.arch * x * x,
+    )
     x += glyph.width
   }
 

@@ -1,5 +1,6 @@
 // Paints a whole frame, from the back to the front.
 import browser
+import ../rules/counts { Keeper }
 import ../rules/night { Night }
 import ../scene/figures { figures }
 import ../scene/shot { Shot }
@@ -7,11 +8,13 @@ import ../scene/stage { Stage }
 import ./brush { Brush }
 import ./fences { paint_fences, paint_gate }
 import ./sheep { paint_sheep }
+import ./shops { paint_shop }
 import ./sky { paint_lane, paint_sky }
 
 pub fn paint_picture(canvas: HTMLCanvasElement, night: Night, shot: Shot) {
   brush = brush_for(canvas, shot.stage) else return
   paint_sky(brush, night, shot)
+  for keeper in Keeper.all { paint_shop(brush, shot, keeper) }
   paint_fences(brush, shot)
   paint_lane(brush, shot)
   paint_gate(brush, shot)
