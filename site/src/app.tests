@@ -1,5 +1,5 @@
-import test_tabs
-import ./looking { coats_in_row, open_street }
+import test_tabs { BrowserTab, css, wait }
+import ./looking { coats_in_row, letter_for, open_street }
 
 with test_tabs
 
@@ -8,4 +8,26 @@ test "the page opens on threes in red and fours in blue, nine to a row" {
   expect coats_in_row(tab, 0, 9) == "..RB.R.BR"
   expect coats_in_row(tab, 1, 9) == "..G..RB.R"
   expect coats_in_row(tab, 3, 9) == "B.R.BR..G"
+}
+
+// The color of the ribbon over the pen, just under its top edge.
+fn ribbon_color(tab: BrowserTab) -> Text { letter_for(tab.color_at(css("canvas"), 868.0, 22.0)) }
+
+test "whoever has straight columns gloats, until they're spoiled" {
+  tab = open_street()
+  boasts = css("[role=status] p")
+  wait(1s)
+  expect tab.texts(boasts) == ["The baker gloats: Straight as a baguette!"]
+  expect ribbon_color(tab) == "R"
+  tab.click("Decrease the pen's width")
+  wait(1s)
+  expect tab.texts(boasts) == ["The barber gloats: Not a hair out of place!"]
+  expect ribbon_color(tab) == "B"
+  tab.click("Decrease the baker's count")
+  expect tab.texts(boasts)
+    == ["The baker gloats: Mine are straighter!", "The barber gloats: Stop splitting hairs!"]
+  tab.click("Decrease the pen's width")
+  wait(1s)
+  expect tab.count(boasts) == 0
+  expect ribbon_color(tab) == " "
 }

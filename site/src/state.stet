@@ -3,6 +3,7 @@ import ./rules/counts { Count, Keeper }
 import ./rules/night { Night, Pace }
 import ./rules/pattern { Sign }
 import ./rules/pen { Width }
+import ./scene/boasts { Ribbon, advance_ribbons }
 import ./scene/shot { Shot }
 import ./scene/stage { Stage }
 
@@ -11,6 +12,7 @@ const opening_rows = 4
 const usual_sign = Sign(3, 4, 9)
 
 pub var night = Night(usual_sign, head_start: opening_rows * usual_sign.width)
+pub var ribbons = List<Ribbon>()
 pub var stage = Stage(1280.0, 660.0)
 pub var pace = Pace.trot
 pub var is_paused = false
@@ -21,6 +23,7 @@ pub live shot = Shot(@stage, @night)
 
 pub fn advance(ms: u16) {
   @night.advance(ms, if @is_paused { none } else { @pace })
+  advance_ribbons(edit @ribbons, @sign, ms)
 }
 
 pub fn resize(across: F64, down: F64) { @stage = Stage(across, down) }

@@ -2,22 +2,25 @@
 import browser
 import ../rules/counts { Keeper }
 import ../rules/night { Night }
+import ../scene/boasts { Ribbon }
 import ../scene/figures { figures }
 import ../scene/shot { Shot }
 import ../scene/stage { Stage }
 import ./brush { Brush }
 import ./fences { paint_fences, paint_gate }
+import ./ribbons { paint_ribbon }
 import ./sheep { paint_sheep }
 import ./shops { paint_shop }
 import ./sky { paint_lane, paint_sky }
 
-pub fn paint_picture(canvas: HTMLCanvasElement, night: Night, shot: Shot) {
+pub fn paint_picture(canvas: HTMLCanvasElement, night: Night, shot: Shot, ribbons: [Ribbon]) {
   brush = brush_for(canvas, shot.stage) else return
   paint_sky(brush, night, shot)
   for keeper in Keeper.all { paint_shop(brush, shot, keeper) }
   paint_fences(brush, shot)
   paint_lane(brush, shot)
   paint_gate(brush, shot)
+  for ribbon in ribbons { paint_ribbon(brush, shot, ribbon) }
   for figure in figures(night, shot) { paint_sheep(brush, figure) }
 }
 
