@@ -4,8 +4,10 @@ import ../rules/counts { Keeper }
 import ../rules/night { Night }
 import ../scene/boasts { Ribbon }
 import ../scene/figures { figures }
+import ../scene/poses { pose_of }
 import ../scene/shot { Shot }
 import ../scene/stage { Stage }
+import ./bedrooms { paint_bedroom, paint_slap }
 import ./brush { Brush }
 import ./fences { paint_fences, paint_gate }
 import ./ribbons { paint_ribbon }
@@ -16,12 +18,18 @@ import ./sky { paint_lane, paint_sky }
 pub fn paint_picture(canvas: HTMLCanvasElement, night: Night, shot: Shot, ribbons: [Ribbon]) {
   brush = brush_for(canvas, shot.stage) else return
   paint_sky(brush, night, shot)
-  for keeper in Keeper.all { paint_shop(brush, shot, keeper) }
+  poses = Keeper.all.map(keeper => (keeper, pose_of(night, ribbons, keeper)))
+  for (keeper, pose) in poses {
+    paint_shop(brush, shot, keeper)
+    paint_bedroom(brush, shot, keeper, pose, night.seconds())
+  }
+
   paint_fences(brush, shot)
   paint_lane(brush, shot)
   paint_gate(brush, shot)
   for ribbon in ribbons { paint_ribbon(brush, shot, ribbon) }
   for figure in figures(night, shot) { paint_sheep(brush, figure) }
+  for (keeper, pose) in poses { paint_slap(brush, shot, keeper, pose) }
 }
 
 // Gives the canvas as many pixels as it covers on the screen, and a brush that works in units.

@@ -13,7 +13,7 @@ const town_width = 640.0
 pub fn paint_sky(brush: Brush, night: Night, shot: Shot) {
   lateness = F64(night.heap.sheep.size) / F64(flock_size)
   dawn = lateness.powi(4)
-  seconds = F64(night.heap.clock) / 1000.0
+  seconds = night.seconds()
   paint_air(brush, shot, dawn)
   paint_stars(brush, shot, seconds, 1.0 - 0.8 * dawn)
   brush.at(shot.stage.width - 112.0, shot.stage.lane_y + mix(90.0, 260.0, lateness), () => {

@@ -89,6 +89,8 @@ pub fn Night.landed_count(self) -> Int {
   @heap.sheep.partition_point(sheep => @heap.clock - sheep.jumped_at >= leap_ms)
 }
 
+pub fn Night.seconds(self) -> F64 { F64(@heap.clock) / 1000.0 }
+
 pub fn Night.is_over(self) -> Bool { @landed_count() == flock_size }
 
 // The heap's height in rows. It counts part of the next sheep, so that it grows without jerks.
