@@ -16,14 +16,18 @@ pub var ribbons = List<Ribbon>()
 pub var stage = Stage(1280.0, 660.0)
 pub var pace = Pace.trot
 pub var is_paused = false
+var lookout: F64? = none
 
 pub live sign = @night.sign()
 pub live landed_count = @night.landed_count()
-pub live shot = Shot(@stage, @night)
+pub live shot = Shot(@stage, @night, lookout: @lookout)
 
 pub fn advance(ms: u16) {
   @night.advance(ms, if @is_paused { none } else { @pace })
   advance_ribbons(edit @ribbons, @sign, ms)
+
+  // A wider pen can bring the top down into view, and the view then follows it again.
+  if @shot.is_at_top() { @lookout = none }
 }
 
 pub fn resize(across: F64, down: F64) { @stage = Stage(across, down) }
@@ -56,3 +60,9 @@ pub fn start_over() {
   @night = Night(@sign)
   @is_paused = false
 }
+
+pub fn scroll_up(pixels: F64) {
+  @lookout = @shot.lookout_after(@night, pixels / @stage.scale)
+}
+
+pub fn return_to_top() { @lookout = none }

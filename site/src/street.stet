@@ -1,5 +1,7 @@
 // The canvas, and the loop that keeps it moving.
 import browser
+import icons { Icon }
+import extra/gestures
 import ./handle { FenceHandle }
 import ./paint/picture { paint_picture }
 import ./rules/counts { Keeper }
@@ -25,14 +27,40 @@ fn measure(canvas: HTMLCanvasElement) {
   state.resize(F64(canvas.client_width), F64(canvas.client_height))
 }
 
+fn scroll_by_wheel(event: PointerEvent) {
+  // With these keys held, the wheel is left to zoom the page.
+  if event.ctrl or event.meta { return }
+  state.scroll_up(gestures.wheel(event).dy)
+}
+
+fn scroll_by_key(event: KeyEvent) {
+  motion = gestures.key(event, state.stage.width, state.stage.height) else return
+  event.prevent_default()
+  state.scroll_up(motion.dy)
+}
+
 pub view Street() {
+  var pointers = gestures.Pointers()
+
   <div class="street">
     <canvas
       role="img"
       aria-label="A heap of numbered sheep"
+      tabindex="0"
+      on.wheel={scroll_by_wheel(event)}
+      on.keydown={scroll_by_key(event)}
+      on.pointerdown={if event.button == 0 { @pointers.press(event) }}
+      on.pointermove={if @pointers.move(event) is some(motion) { state.scroll_up(motion.dy) }}
+      on.pointerup={@pointers.lift(event)}
+      on.pointercancel={@pointers.cancel(event)}
       on.mount={await animate(element)}
     ></canvas>
     <FenceHandle/>
+    if not state.shot.is_at_top() {
+      <button class="primary to-top" on.click={state.return_to_top()}>
+        <Icon name={icons.arrow_up}/>"Back to the top"
+      </button>
+    }
     <div class="sr-only" role="status">
       for keeper in Keeper.all {
         if boast_of(state.sign, keeper) is some(boast) {

@@ -36,3 +36,15 @@ test "sheep on top are content, and those at the bottom aren't" (number: Number)
   expect resting_mood(number, :white, 1) is :calm | :nosy
   expect resting_mood(number, :white, 8) is :cross | :squashed | :dizzy
 }
+
+test "someone who has scrolled down still sees the same sheep after the fence moves" (
+  width: pen.Width,
+) {
+  var night = Night(Sign(3, 4, 9), head_start: 900)
+  night.hold_fence(F64(width))
+  for _ in 0..15 {
+    night.advance(100, :trot)
+    expect figures(night, Shot(screens[0], night, lookout: 400.0))
+      .any(figure => figure.number == 405)
+  }
+}

@@ -7,8 +7,8 @@ import ./stage { Stage }
 // A sheep's height, as a share of its width.
 const sheep_shape = 0.78
 
-// The space between the line of sheep and the top of the heap.
-const headroom = 44.0
+// The least space between the line of sheep and the top of the heap.
+const headroom = 28.0
 
 pub data Shot {
   stage: Stage,
@@ -19,16 +19,24 @@ pub data Shot {
   ground_y: F64,
 }
 
-pub fn Shot.new(stage: Stage, night: Night) -> Shot {
+// A visitor who has scrolled down has a `lookout`, which is how many sheep are below the view. As
+// that isn't a distance, the same sheep stay in view when the pen changes width.
+pub fn Shot.new(stage: Stage, night: Night, lookout: F64? = none) -> Shot {
   sheep_width = stage.sheep_width(night.fence)
   row_height = sheep_width * sheep_shape
-  rise = max(stage.lane_y + headroom + night.height() * row_height - stage.floor_y(), 0.0)
+  needed = stage.lane_y + headroom + (night.height() + 1.0) * row_height
+  full_rise = max(needed - stage.floor_y(), 0.0)
+  rise = match lookout {
+    some(below) => min(below * rows_per_sheep(night) * row_height, full_rise)
+    none => full_rise
+  }
+
   Shot {
     stage,
     sheep_width,
     row_height,
     fence_x: stage.fence_x(night.fence),
-    lane_y: stage.lane_y,
+    lane_y: stage.lane_y - (full_rise - rise),
     ground_y: stage.floor_y() + rise,
   }
 }
@@ -43,3 +51,18 @@ pub fn Shot.locate(self, spot: Point) -> Point {
 
 // How far the view has risen.
 pub fn Shot.altitude(self) -> F64 { @ground_y - @stage.floor_y() }
+
+pub fn Shot.is_at_top(self) -> Bool { @lane_y >= @stage.lane_y }
+
+// The lookout after moving the view up by `distance`, or none if that reaches the top.
+pub fn Shot.lookout_after(self, night: Night, distance: F64) -> F64? {
+  moved = max(distance, -@altitude())
+  if @lane_y + moved >= @stage.lane_y { return none }
+  (@altitude() + moved) / @row_height / rows_per_sheep(night)
+}
+
+// This is one over the width, except that it changes smoothly in a scramble.
+fn rows_per_sheep(night: Night) -> F64 {
+  if night.heap.sheep.is_empty() { return 1.0 / F64(night.heap.width) }
+  night.heap.height() / F64(night.heap.sheep.size)
+}

@@ -1,0 +1,52 @@
+import test_tabs { BrowserTab, css, wait }
+import ./looking { coats_in_row, open_street }
+
+with test_tabs
+
+// Opens on a pen that's three wide, and lets the heap grow well past the top of the screen.
+fn open_tall_heap() -> BrowserTab {
+  tab = open_street()
+  tab.press_in("The pen's fence", "home")
+  tab.press("right")
+  wait(5s)
+  tab
+}
+
+fn shows_the_first_rows(tab: BrowserTab) -> Bool {
+  List.filled_by(5, row => coats_in_row(tab, row - 1, 3)) == ["   ", "..R", "B.R", ".BR", "..G"]
+}
+
+test "the view rises with the heap, but stays where it's scrolled to" {
+  tab = open_tall_heap()
+  expect not shows_the_first_rows(tab)
+  tab.scroll_by(css("canvas"), 0.0, 5000.0)
+  wait(2s)
+  expect shows_the_first_rows(tab)
+  tab.click("Back to the top")
+  wait(200ms)
+  expect not shows_the_first_rows(tab)
+}
+
+test "a drag or a key looks down the heap, and going back up lets the view follow again" {
+  tab = open_tall_heap()
+  tab.finger_down(css("canvas"), 200.0, 500.0)
+  tab.finger_move(css("canvas"), 200.0, 400.0)
+  expect tab.is_visible("Back to the top")
+  tab.finger_move(css("canvas"), 200.0, 550.0)
+  tab.finger_up()
+  expect not tab.is_visible("Back to the top")
+  tab.press_in(css("canvas"), "down")
+  expect tab.is_visible("Back to the top")
+}
+
+test "after starting over there's nowhere to scroll, and the view follows the new heap" {
+  tab = open_tall_heap()
+  tab.scroll_by(css("canvas"), 0.0, 5000.0)
+  tab.click("Start over")
+  wait(200ms)
+  tab.scroll_by(css("canvas"), 0.0, 5000.0)
+  tab.click("Stampede")
+  wait(4s)
+  expect not tab.is_visible("Back to the top")
+  expect not shows_the_first_rows(tab)
+}
