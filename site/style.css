@@ -122,7 +122,7 @@ h1 span { display: block; font-size: 1.4em; color: var(--gold); }
 .dial button:disabled { opacity: 0.3; }
 .dial svg { stroke-width: 3.5; }
 
-.tools, .playback, .paces { display: flex; align-items: center; gap: 0.3rem; }
+.tools, .samples, .playback, .paces { display: flex; align-items: center; gap: 0.3rem; }
 .tools { flex-wrap: wrap; justify-content: space-between; }
 .paces { gap: 0; margin-inline: 0.3rem; }
 .tally { color: var(--faint); white-space: nowrap; }

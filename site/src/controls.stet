@@ -4,6 +4,7 @@ import ./rules/captions { caption_for, gold_caption, ordinal }
 import ./rules/counts { Keeper, highest_count, lowest_count }
 import ./rules/night { Pace }
 import ./rules/pen { flock_size, narrowest, widest }
+import ./rules/samples { Sample }
 import ./state
 
 pub view Controls() {
@@ -25,6 +26,7 @@ pub view Controls() {
       </Dial>
     </div>
     <div class="tools">
+      <Samples/>
       <Playback/>
     </div>
   </div>
@@ -65,6 +67,16 @@ view Dial(
     <button aria-label="Increase {name}" disabled={number == most} on.click={on.turn(number + 1)}>
       <Icon name={icons.plus}/>
     </button>
+  </div>
+}
+
+view Samples() {
+  <div class="samples" role="group" aria-label="Patterns to try">
+    for sample in Sample.all {
+      <button aria-pressed={sample.sign == state.sign} on.click={state.set_sign(sample.sign)}>
+        {sample.label}
+      </button>
+    }
   </div>
 }
 

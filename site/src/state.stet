@@ -1,4 +1,5 @@
 // What the page knows, and the ways in which a visitor can change it.
+import ./address
 import ./rules/counts { Count, Keeper }
 import ./rules/night { Night, Pace }
 import ./rules/pattern { Sign }
@@ -9,9 +10,8 @@ import ./scene/stage { Stage }
 
 // The page opens on a few rows, so that there's a pattern to see at once.
 const opening_rows = 4
-const usual_sign = Sign(3, 4, 9)
 
-pub var night = Night(usual_sign, head_start: opening_rows * usual_sign.width)
+pub var night = opening_night(address.read_sign())
 pub var ribbons = List<Ribbon>()
 pub var stage = Stage(1280.0, 660.0)
 pub var pace = Pace.trot
@@ -22,6 +22,18 @@ pub live sign = @night.sign()
 pub live landed_count = @night.landed_count()
 pub live shot = Shot(@stage, @night, lookout: @lookout)
 
+fn opening_night(first_sign: Sign) -> Night {
+  Night(first_sign, head_start: opening_rows * first_sign.width)
+}
+
+// Browsers limit how often an address may change, so this waits for the fence to rest.
+task keep_address {
+  restart on @sign
+
+  await sleep(400ms)
+  address.write_sign(@sign)
+}
+
 pub fn advance(ms: u16) {
   @night.advance(ms, if @is_paused { none } else { @pace })
   advance_ribbons(edit @ribbons, @sign, ms)
@@ -31,6 +43,8 @@ pub fn advance(ms: u16) {
 }
 
 pub fn resize(across: F64, down: F64) { @stage = Stage(across, down) }
+
+pub fn set_sign(chosen: Sign) { @night.set_sign(chosen) }
 
 pub fn set_count(keeper: Keeper, count: Count) {
   var changed = copy @sign

@@ -34,6 +34,7 @@ pub fn caption_for(sign: Sign, keeper: Keeper) -> Text {
 
 pub fn gold_caption(sign: Sign) -> Text {
   count = sign.counts.gold_count()
+  if sign.has_zigzags() { return "Zigzags, with gold on every {ordinal(count)}" }
   "{gold_name_of(pattern_of(count, sign.width))} on every {ordinal(count)}"
 }
 
