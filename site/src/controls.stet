@@ -1,5 +1,6 @@
 // The board under the picture.
 import icons { Icon }
+import ./chimes
 import ./rules/captions { caption_for, gold_caption, ordinal }
 import ./rules/counts { Keeper, highest_count, lowest_count }
 import ./rules/night { Pace }
@@ -98,6 +99,9 @@ view Playback() {
     </button>
     <button on.click={state.start_over()}>
       <Icon name={icons.rotate_ccw}/><span>"Start over"</span>
+    </button>
+    <button aria-pressed={chimes.is_on} on.click={chimes.toggle()}>
+      <Icon name={icons.music}/><span>"Sound"</span>
     </button>
   </div>
 }

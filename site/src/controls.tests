@@ -66,3 +66,12 @@ test "starting over empties the pen, keeps the counts and counts from 1" {
   wait(2s)
   expect coats_in_row(tab, 0, 9) == ".R.G.R   "
 }
+
+test "the sound is off until it's asked for, and the count goes on while it plays" {
+  tab = open_street()
+  expect tab.attribute("Sound", "aria-pressed") == "false"
+  tab.click("Sound")
+  wait(5s)
+  expect tab.attribute("Sound", "aria-pressed") == "true"
+  expect tab.texts(css(".tally")) == ["49 of 1000 sheep"]
+}

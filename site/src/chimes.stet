@@ -1,0 +1,45 @@
+// A music box. Each coat has its note, so the two counts play against each other as the sheep land.
+import browser
+import ./rules/counts { Coat }
+import ./state
+
+pub var is_on = false
+
+// A browser allows sound only after a click, so this is made when the sound is first turned on.
+var audio: AudioContext? = none
+
+pub fn toggle() {
+  if @audio is none and window.supports("AudioContext") { @audio = AudioContext() }
+  @is_on = not @is_on
+}
+
+// Each note is a frequency and a loudness. Gold has both keepers' notes, and two above them.
+table notes_of(coat: Coat) -> List<(F64, F64)> {
+  :white => [(130.8, 0.05)]
+  :red   => [(261.6, 0.16)]
+  :blue  => [(392.0, 0.13)]
+  :gold  => [(261.6, 0.1), (392.0, 0.09), (659.3, 0.08), (1046.5, 0.05)]
+}
+
+task ring_for_landings {
+  run while @is_on and state.landed_count > 0
+  restart on state.landed_count
+
+  context = @audio else return
+  for (frequency, loudness) in notes_of(state.sign.counts.coat_of(state.landed_count)) {
+    pluck(context, frequency, loudness)
+  }
+}
+
+fn pluck(context: AudioContext, frequency: F64, loudness: F64) {
+  now = context.current_time
+  tone = OscillatorNode(context, frequency: frequency, type: :triangle)
+  volume = GainNode(context)
+  volume.gain.set_value_at_time(0.0, now)
+  volume.gain.linear_ramp_to_value_at_time(loudness, now + 0.008)
+  volume.gain.exponential_ramp_to_value_at_time(0.0005, now + 0.8)
+  tone.connect(volume)
+  volume.connect(context.destination)
+  tone.start(now)
+  tone.stop(now + 0.8)
+}
