@@ -38,7 +38,7 @@ main {
 .fence::before {
   content: "";
   position: absolute;
-  top: 2.4rem;
+  top: 0;
   left: 50%;
   width: clamp(1.9rem, 4vw, 2.9rem);
   aspect-ratio: 1;
@@ -55,7 +55,7 @@ main {
 .fence[data-hint]::after {
   content: attr(data-hint);
   position: absolute;
-  top: 2.75rem;
+  top: 0.2rem;
   right: 3.4rem;
   padding: 0.15rem 0.7rem;
   border-radius: 1rem;
@@ -143,3 +143,32 @@ h1 span { display: block; font-size: 1.4em; color: var(--gold); }
 .tools button[aria-pressed="true"] { border-color: var(--cream); background: var(--cream); color: var(--board); }
 .paces button:not(:first-child) { border-left: 0; border-start-start-radius: 0; border-end-start-radius: 0; }
 .paces button:not(:last-child) { border-start-end-radius: 0; border-end-end-radius: 0; }
+
+@media (width < 70rem) {
+  .dials { grid-template-columns: repeat(3, 1fr); gap: 0.35rem; }
+  h1 { grid-column: 1 / -1; margin: 0 0 0.1rem; font-size: 1.15rem; }
+  h1 span { display: inline; font-size: 1em; }
+  .dial { gap: 0; padding: 0.15rem 0.3rem; }
+  .dial p { font-size: 0.9rem; }
+  .dial small { font-size: 0.78rem; }
+  .tools { justify-content: center; gap: 0.4rem 1rem; }
+  .pause { min-width: 0; }
+
+  /* These buttons keep their words for screen readers. */
+  .playback > button span { position: absolute; width: 1px; overflow: hidden; clip-path: inset(50%); }
+}
+
+@media (width < 44rem), (height < 32rem) {
+  .board { gap: 0.4rem; padding: 0.45rem; }
+  .dials { grid-template-columns: 1fr; gap: 0.25rem; }
+  .samples, .playback { flex-wrap: wrap; justify-content: center; gap: 0.2rem; }
+  .paces { margin: 0; }
+  .tools button { padding: 0 0.38rem; font-size: 0.78rem; }
+  .tally { font-size: 0.78rem; }
+}
+
+/* A phone on its side has no height to spare, so the board goes beside the picture. */
+@media (height < 32rem) and (orientation: landscape) {
+  main { grid-template: minmax(0, 1fr) / minmax(0, 1fr) 18rem; }
+  .board { align-content: safe center; overflow-y: auto; border-top: 0; border-left: 4px double #b98c2c; }
+}

@@ -31,3 +31,14 @@ test "whoever has straight columns gloats, until they're spoiled" {
   expect tab.count(boasts) == 0
   expect ribbon_color(tab) == " "
 }
+
+test "on a phone, the picture and all the controls fit, and the pattern is the same" {
+  (across, down) = each((360, 700), (800, 380))
+  tab = open_street()
+  tab.resize(across, down, pixel_ratio: 2.0)
+  wait(400ms)
+  expect not tab.overflows_horizontally(css("html"))
+  for box in tab.bounding_boxes(css("button")) { expect box.y + box.height <= F64(down) }
+  expect tab.bounding_box(css("canvas")).height > 370.0
+  expect coats_in_row(tab, 1, 9) == "..G..RB.R"
+}

@@ -19,7 +19,7 @@ pub view FenceHandle() {
     most={widest}
     step={@column_pixels.round().to_int_clamped(1)}
     style.left="{((state.shot.fence_x + 16.0) * @stage.scale).round()}px"
-    style.top="{(max(state.shot.lane_y, 0.0) * @stage.scale).round()}px"
+    style.top="{(max(state.shot.lane_y - 12.0, 12.0) * @stage.scale).round()}px"
     on.grab={
       @grabbed_at = @span
       @has_been_used = true

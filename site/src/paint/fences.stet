@@ -1,8 +1,8 @@
 // The pen's two fences, which grow with the heap, and the gate that the sheep jump.
 import browser
 import ../scene/shot { Shot }
-import ./brush { Brush, circle, rectangle }
-import ./colors { cream, dark_wood, gold, ink, wood }
+import ./brush { Brush, rectangle }
+import ./colors { cream, dark_wood, ink, wood }
 import ./stamps { Bounds, centered, stamp }
 
 const panel_height = 120.0
@@ -13,8 +13,6 @@ pub fn paint_fences(brush: Brush, shot: Shot) {
     stack(brush, shot, x, top, shot.ground_y + 8.0, panel_height, () => {
       stamp(brush, "fence", centered(32.0, panel_height + 2.0), paint_panel)
     })
-
-    brush.at(x, top, () => stamp(brush, "finial", centered(40.0, 44.0), paint_finial))
   }
 }
 
@@ -46,11 +44,6 @@ fn paint_panel(brush: Brush) {
   for nail in 0..6 {
     brush.dot(ink, if nail % 2 == 0 { -9.0 } else { 9.0 }, F64(nail) * 20.0 - 58.0, 1.1)
   }
-}
-
-fn paint_finial(brush: Brush) {
-  brush.shape(gold, circle(0.0, -9.0, 6.0))
-  brush.shape(wood, rectangle(-15.0, -3.0, 30.0, 7.0))
 }
 
 pub fn paint_gate(brush: Brush, shot: Shot) {

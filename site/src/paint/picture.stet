@@ -12,17 +12,15 @@ import ./brush { Brush }
 import ./fences { paint_fences, paint_gate }
 import ./ribbons { paint_ribbon }
 import ./sheep { paint_sheep }
-import ./shops { paint_shop }
+import ./shops { paint_shops }
 import ./sky { paint_lane, paint_sky }
 
 pub fn paint_picture(canvas: HTMLCanvasElement, night: Night, shot: Shot, ribbons: [Ribbon]) {
   brush = brush_for(canvas, shot.stage) else return
   paint_sky(brush, night, shot)
   poses = Keeper.all.map(keeper => (keeper, pose_of(night, ribbons, keeper)))
-  for (keeper, pose) in poses {
-    paint_shop(brush, shot, keeper)
-    paint_bedroom(brush, shot, keeper, pose, night.seconds())
-  }
+  paint_shops(brush, shot)
+  for (keeper, pose) in poses { paint_bedroom(brush, shot, keeper, pose, night.seconds()) }
 
   paint_fences(brush, shot)
   paint_lane(brush, shot)

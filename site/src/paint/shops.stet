@@ -12,7 +12,16 @@ import ./stamps { Bounds, centered, stamp }
 const shop_height = 250.0
 const crust = "#d9933f"
 
-pub fn paint_shop(brush: Brush, shot: Shot, keeper: Keeper) {
+pub fn paint_shops(brush: Brush, shot: Shot) {
+  for keeper in Keeper.all { paint_shop(brush, shot, keeper) }
+
+  // Where the pen is in front of the shops, they're dimmed so that its pattern stands out.
+  if shot.stage.is_upright {
+    brush.block("#15123a99", 0.0, 0.0, shot.stage.width, shot.stage.height)
+  }
+}
+
+fn paint_shop(brush: Brush, shot: Shot, keeper: Keeper) {
   x = shot.stage.shop_x(keeper)
   stack(brush, shot, x, shot.lane_y, shot.ground_y - shop_height + 6.0, 120.0, () => {
     match keeper {

@@ -2,13 +2,13 @@
 import ./pattern { Sign, pattern_of }
 import ./counts
 
-pub table Sample | label: Str      | sign: Sign {
-  awning         | "Awning"        | Sign(3, 4, 9)
-  spiral         | "Barber's pole" | Sign(4, 6, 13)
-  checks         | "Checks"        | Sign(2, 6, 15)
-  zigzags        | "Zigzags"       | Sign(6, 4, 17)
-  diamonds       | "Diamonds"      | Sign(5, 5, 18)
-  dead_heat      | "Dead heat"     | Sign(5, 4, 20)
+pub table Sample | label: Str  | sign: Sign {
+  awning         | "Awning"    | Sign(3, 4, 9)
+  spiral         | "Spiral"    | Sign(4, 6, 13)
+  checks         | "Checks"    | Sign(2, 6, 15)
+  zigzags        | "Zigzags"   | Sign(6, 4, 17)
+  diamonds       | "Diamonds"  | Sign(5, 5, 18)
+  dead_heat      | "Dead heat" | Sign(5, 4, 20)
 }
 
 test "each sample shows what its label says" {
