@@ -61,11 +61,17 @@ pub fn Night.release_fence(edit self) { @held_at = none }
 pub fn Night.advance(edit self, ms: u16, pace: Pace?) {
   claim @sign() == old @sign()
 
-  @heap.pass_time(ms)
   @fence = mix(@held_at else F64(@heap.width), @fence, (F64(ms) / -90.0).exp())
-  @stride += Int(ms) * (pace?.sheep_a_second else 0)
-  for _ in 0..@stride / gap { @heap.admit() }
-  @stride = if @heap.is_full() { 0 } else { @stride % gap }
+
+  // Going by milliseconds keeps two sheep from jumping together in a long frame.
+  for _ in 0..ms {
+    @heap.pass_time(1)
+    if not @heap.is_full() { @stride += pace?.sheep_a_second else 0 }
+    if @stride >= gap {
+      @stride = @stride % gap
+      @heap.admit()
+    }
+  }
 }
 
 // How far a sheep that's still in the line has to go before it jumps.

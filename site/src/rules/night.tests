@@ -48,3 +48,10 @@ test "the night is over when the thousandth sheep has landed" {
   run(edit night, 10, :amble)
   expect night.is_over()
 }
+
+test "sheep jump one at a time even in a long frame" {
+  var night = Night(Sign(3, 4, 9))
+  start = night.heap.clock
+  night.advance(250, :stampede)
+  expect night.heap.sheep.map(sheep => sheep.jumped_at - start) == [72, 143, 215]
+}
