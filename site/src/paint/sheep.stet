@@ -9,6 +9,7 @@ import ./brush { Brush, circle, rectangle }
 import ./colors { cream, ink }
 import ./faces { paint_face }
 import ./lettering { Inks, numerals, write }
+import ./sky { paint_sparkle }
 import ./stamps { centered, stamp }
 
 const fleece_cuts = 3
@@ -51,6 +52,9 @@ pub fn paint_sheep(brush: Brush, figure: Figure) {
     })
 
     paint_number(brush, "{figure.number}", coat)
+    if figure.glint > 0.0 {
+      brush.at(-34.0, -26.0, scale: 2.2 * figure.glint, () => paint_sparkle(brush))
+    }
   })
 }
 

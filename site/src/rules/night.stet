@@ -21,6 +21,9 @@ pub table station_of(keeper: Keeper) -> Int {
   :barber => 1500
 }
 
+// When the counts last changed, and what they had been.
+type Repaint { at: Int, before: Counts }
+
 pub type Night {
   pub readonly counts: Counts,
   pub readonly heap: Heap,
@@ -29,6 +32,7 @@ pub type Night {
   // Where the fence stands, in sheep from the left. It glides, so it's often between two widths.
   pub readonly fence: F64,
   held_at: F64? = none,
+  last_repaint: Repaint? = none,
 }
 
 // Begins with `head_start` sheep already lying in the pen.
@@ -44,6 +48,7 @@ pub fn Night.sign(self) -> Sign { Sign { counts: @counts, width: @heap.width } }
 pub fn Night.set_sign(edit self, sign: Sign) {
   claim @sign() == sign and @heap.sheep.size == old @heap.sheep.size
 
+  if sign.counts != @counts { @last_repaint = Repaint { at: @heap.clock, before: @counts } }
   @counts = sign.counts
   @heap.set_width(sign.width)
   @held_at = none
@@ -88,6 +93,13 @@ pub fn Night.coat_of(self, number: pen.Number) -> Coat {
 
 fn Night.has_paint(self, number: pen.Number, keeper: Keeper) -> Bool {
   @counts.is_claimed(number, keeper) and @distance_to_jump(number) <= station_of(keeper)
+}
+
+// How many milliseconds ago the latest change of count gave this sheep a new color, if it did.
+pub fn Night.since_repainted(self, number: pen.Number) -> Int? {
+  repaint = try @last_repaint
+  if repaint.before.coat_of(number) == @counts.coat_of(number) { return none }
+  @heap.clock - repaint.at
 }
 
 // How many sheep have come down in the pen. They land in the order that they jumped.

@@ -8,6 +8,7 @@ import ../rules/pen { Number, flock_size }
 import ./shot { Shot }
 
 const walker_width = 58.0
+const flinch_ms = 380
 
 pub type Mood = calm | nosy | blinking | startled | gleeful | smug | cross | squashed | dizzy
 
@@ -19,6 +20,7 @@ pub data Figure {
   mood: Mood,
   tilt: F64 = 0.0,
   squash: F64 = 0.0,  // The share of its height that has been turned into width.
+  glint: F64 = 0.0,   // How brightly its gold leaf is catching the light.
   kick: F64? = none,  // How far its legs are swung out, or none if they're tucked in.
 }
 
@@ -95,13 +97,16 @@ fn lodger(night: Night, shot: Shot, sheep: Sheep, at: Point) -> Figure {
   (number, clock) = (sheep.number, night.heap.clock)
   coat = night.coat_of(number)
   load = (night.heap.sheep.size - number) / night.heap.width
+  mood = with_blinks(resting_mood(number, coat, load), number, clock)
   breath = 0.015 * (F64(clock) / 520.0 + 9.0 * quirk(number, 3)).sin()
+  flinch = hops(progress(night.since_repainted(number) else flinch_ms, flinch_ms))
   lying = Figure {
     number,
     coat,
     at,
-    width: shot.sheep_width,
-    mood: with_blinks(resting_mood(number, coat, load), number, clock),
+    width: shot.sheep_width * (1.0 + 0.2 * flinch),
+    mood: if flinch > 0.0 { :startled } else { mood },
+    glint: if coat == :gold { hops(progress((clock + number * 613) % 2200, 700)) } else { 0.0 },
     tilt: 0.12 * (quirk(number, 4) - 0.5),
     squash: breath + 0.22 * hops(progress(clock - sheep.jumped_at - leap_ms, 220)),
   }

@@ -48,3 +48,11 @@ test "someone who has scrolled down still sees the same sheep after the fence mo
       .any(figure => figure.number == 405)
   }
 }
+
+test "a new count startles just the sheep whose color changes" {
+  var night = Night(Sign(3, 4, 9), head_start: 9)
+  night.set_sign(Sign(2, 4, 9))
+  night.advance(100, none)
+  startled = figures(night, Shot(screens[0], night)).filter(figure => figure.mood == :startled)
+  expect startled.map(figure => Int(figure.number)).sorted() == [2, 3, 4, 8, 9]
+}
