@@ -7,11 +7,11 @@ test "a sample sets all three numbers, and the address keeps them through a relo
   tab = open_street()
   tab.click("Zigzags")
   wait(2s)
-  expect coats_in_row(tab, 1, 17) == "R.B...G...B.R.B.."
-  expect tab.texts(css(".pen small")) == ["Zigzags, with gold on every 12th"]
-  expect tab.address() == "/?baker=6&barber=4&pen=17"
+  expect coats_in_row(tab, 1, 13) == "B...R..B..R.."
+  expect tab.texts(css(".pen small")) == ["Zigzags, with gold on every 42nd"]
+  expect tab.address() == "/?baker=6&barber=7&pen=13"
   tab.reload()
-  expect tab.texts(css(".dial b")) == ["6th", "4th", "17"]
+  expect tab.texts(css(".dial b")) == ["6th", "7th", "13"]
 }
 
 test "nonsense in the address is ignored" {

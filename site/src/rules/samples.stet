@@ -6,7 +6,7 @@ pub table Sample | label: Str  | sign: Sign {
   awning         | "Awning"    | Sign(3, 4, 9)
   spiral         | "Spiral"    | Sign(4, 6, 13)
   checks         | "Checks"    | Sign(2, 6, 15)
-  zigzags        | "Zigzags"   | Sign(6, 4, 17)
+  zigzags        | "Zigzags"   | Sign(6, 7, 13)
   diamonds       | "Diamonds"  | Sign(5, 5, 18)
   dead_heat      | "Dead heat" | Sign(5, 4, 20)
 }
