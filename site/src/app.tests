@@ -1,5 +1,5 @@
-import test_tabs { BrowserTab, css, wait }
-import ./looking { coats_in_row, letter_for, open_street }
+import test_tabs { BrowserTab, css, open_blank_tab, wait }
+import ./looking { coats_in_row, letter_for, open_street, stage_of }
 
 with test_tabs
 
@@ -41,4 +41,52 @@ test "on a phone, the picture and all the controls fit, and the pattern is the s
   for box in tab.bounding_boxes(css("button")) { expect box.y + box.height <= F64(down) }
   expect tab.bounding_box(css("canvas")).height > 370.0
   expect coats_in_row(tab, 1, 9) == "..G..RB.R"
+}
+
+test "both fall asleep at the thousandth sheep, and starting over wakes them" {
+  set_time_limit(120s)
+  tab = open_street("/?pen=2")
+  tab.resize(400, 600)
+  tab.click("Stampede")
+
+  // Nine have jumped so far, and 14 more do each second. They take a second to land.
+  wait(71s)
+  expect tab.texts(css(".tally")) == ["989 of 1000 sheep"]
+  wait(1s)
+  expect tab.texts(css(".tally")) == ["Asleep at last"] and tab.is_disabled("Pause")
+  tab.click("Start over")
+  wait(2s)
+  expect tab.texts(css(".tally")) == ["14 of 1000 sheep"]
+}
+
+test "for someone who wants less motion, the sheep wait to be asked" {
+  tab = open_blank_tab()
+  tab.set_reduced_motion(true)
+  tab.set_frame_rate(5)
+  tab.visit("/")
+  wait(3s)
+  expect tab.texts(css(".tally")) == ["36 of 1000 sheep"] and tab.is_visible("Go on")
+}
+
+// Whether a white sheep has ink in the middle of its left digit, and in the middle of its right
+// one.
+fn inked_digits(tab: BrowserTab, row: F64, column: F64) -> List<Bool> {
+  stage = stage_of(tab)
+  size = stage.sheep_width(9.0)
+  y = stage.floor_y() - (row + 0.44) * 0.78 * size
+  [0.27, 0.51].map(
+    x => tab.color_at(css("canvas"), stage.pen_left + (column + x) * size, y).r < 160
+  )
+}
+
+test "the second row's numerals begin with 10 and 11" {
+  tab = open_street()
+  expect inked_digits(tab, 1.0, 0.0) == [true, false]
+  expect inked_digits(tab, 1.0, 1.0) == [true, true]
+}
+
+test "nothing that a visitor does at random breaks the page" {
+  set_time_limit(180s)
+  tab = open_street()
+  tab.run_random_steps(40)
 }

@@ -83,7 +83,9 @@ view Samples() {
 
 view Playback() {
   <div class="playback">
-    <p class="tally">"{state.landed_count} of {flock_size} sheep"</p>
+    <p class="tally">
+      if state.is_over { "Asleep at last" } else { "{state.landed_count} of {flock_size} sheep" }
+    </p>
     <div class="paces" role="group" aria-label="Pace">
       for pace in Pace.all {
         <button aria-pressed={pace == state.pace} on.click={state.set_pace(pace)}>
@@ -91,7 +93,7 @@ view Playback() {
         </button>
       }
     </div>
-    <button class="pause" on.click={state.toggle_pause()}>
+    <button class="pause" disabled={state.is_over} on.click={state.toggle_pause()}>
       <Icon name={if state.is_paused { icons.play } else { icons.pause }}/>
       <span>
         if state.is_paused { "Go on" } else { "Pause" }

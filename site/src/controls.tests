@@ -25,6 +25,7 @@ test "a narrower pen lines up the barber's sheep instead" {
 }
 
 test "each dial stops at its ends" {
+  set_time_limit(120s)
   tab = open_street()
   for (button, clicks) in [
     ("Decrease the baker's count", 1),

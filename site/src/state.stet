@@ -15,11 +15,12 @@ pub var night = opening_night(address.read_sign())
 pub var ribbons = List<Ribbon>()
 pub var stage = Stage(1280.0, 660.0)
 pub var pace = Pace.trot
-pub var is_paused = false
+pub var is_paused = Window.matches_media("(prefers-reduced-motion: reduce)")
 var lookout: F64? = none
 
 pub live sign = @night.sign()
 pub live landed_count = @night.landed_count()
+pub live is_over = @night.is_over()
 pub live shot = Shot(@stage, @night, lookout: @lookout)
 
 fn opening_night(first_sign: Sign) -> Night {
