@@ -10,7 +10,7 @@ import ./colors { cream, ink }
 import ./faces { paint_face }
 import ./lettering { Inks, numerals, write }
 import ./sky { paint_sparkle }
-import ./stamps { centered, stamp }
+import ./stamps { Bounds, centered, stamp }
 
 const fleece_cuts = 3
 const room_for_number = 70.0
@@ -58,12 +58,19 @@ pub fn paint_sheep(brush: Brush, figure: Figure) {
   })
 }
 
+// The swing is rounded to a tenth, so that a few pictures of all four legs serve every sheep.
 fn paint_legs(brush: Brush, kick: F64) {
-  for (x, swing) in [(-28.0, 1.0), (-16.0, 0.6), (16.0, -0.6), (28.0, -1.0)] {
-    brush.at(x, 24.0, turn: swing * kick, () => {
-      stamp(brush, "leg", centered(16.0, 76.0), it => it.rod("#6b5d7a", 6.5, "M0 0 V29"))
-    })
-  }
+  swing = kick.round_to(1)
+  stamp(
+    brush,
+    "legs {swing}",
+    Bounds { left: -61.0, top: 24.0, width: 122.0, height: 36.0 },
+    it => {
+      for (x, share) in [(-28.0, 1.0), (-16.0, 0.6), (16.0, -0.6), (28.0, -1.0)] {
+        it.at(x, 24.0, turn: share * swing, () => it.rod("#6b5d7a", 6.5, "M0 0 V29"))
+      }
+    },
+  )
 }
 
 // A long number is squeezed more than it's shortened, as a sign painter would fit it.
@@ -75,7 +82,7 @@ fn paint_number(brush: Brush, number: Str, coat: Coat) {
     for letter in number.chars {
       digit = "{letter}"
       brush.context.translate(width_of(digit) / 2.0, 0)
-      stamp(brush, "{coat.name} {digit}", centered(40.0, 50.0), it => {
+      stamp(brush, "{coat.name} {digit}", centered(34.0, 46.0), it => {
         it.at(-2.0, 15.0, () => write(it, digit, numerals, inks_of(coat)))
       })
 
