@@ -21,6 +21,8 @@ fn pull_to(tab: BrowserTab, span: F64) {
 
 test "the fence follows a drag, and the sheep take time to reach their new places" {
   tab = open_street()
+  tab.resize(each(1280, 420), 800)
+  wait(200ms)
   start = tab.bounding_box(fence).x
   pull_to(tab, 11.7)
   wait(200ms)

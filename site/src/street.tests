@@ -50,3 +50,13 @@ test "after starting over there's nowhere to scroll, and the view follows the ne
   expect not tab.is_visible("Back to the top")
   expect not shows_the_first_rows(tab)
 }
+
+test "once a wider pen has brought the top into view, the view follows it again" {
+  tab = open_tall_heap()
+  tab.scroll_by(css("canvas"), 0.0, 5000.0)
+  tab.press_in("The pen's fence", "end")
+  wait(2s)
+  tab.press("home")
+  wait(2s)
+  expect not tab.is_visible("Back to the top")
+}
