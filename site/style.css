@@ -125,7 +125,7 @@ h1 span { display: block; font-size: 1.4em; color: var(--gold); }
 .tools, .samples, .playback, .paces { display: flex; align-items: center; gap: 0.3rem; }
 .tools { flex-wrap: wrap; justify-content: space-between; }
 .paces { gap: 0; margin-inline: 0.3rem; }
-.tally { color: var(--faint); white-space: nowrap; }
+.tally { min-width: 8em; text-align: right; color: var(--faint); white-space: nowrap; }
 .pause { min-width: 5.4rem; }
 
 .tools button {

@@ -9,6 +9,7 @@ pub view FenceHandle() {
 
   live stage = state.stage
   live span = F64(state.sign.width)
+  live has_room_for_hint = @stage.fence_x(@span) * @stage.scale > 140.0
   live column_pixels = (@stage.fence_x(@span + 0.5) - @stage.fence_x(@span - 0.5)) * @stage.scale
 
   <Divider
@@ -32,6 +33,6 @@ pub view FenceHandle() {
       if event.key == "Home" { state.set_width(narrowest) }
       if event.key == "End" { state.set_width(widest) }
     }
-    data-hint={if @has_been_used { none } else { "Drag the fence" }}
+    data-hint={if @has_been_used or not @has_room_for_hint { none } else { "Drag the fence" }}
   />
 }

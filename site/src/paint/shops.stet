@@ -17,7 +17,7 @@ pub fn paint_shops(brush: Brush, shot: Shot) {
 
   // Where the pen is in front of the shops, they're dimmed so that its pattern stands out.
   if shot.stage.is_upright {
-    brush.block("#15123a99", 0.0, 0.0, shot.stage.width, shot.stage.height)
+    brush.block("#15123a73", 0.0, 0.0, shot.stage.width, shot.stage.height)
   }
 }
 

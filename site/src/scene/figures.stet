@@ -70,14 +70,17 @@ fn walking_y(shot: Shot) -> F64 { shot.lane_y - 28.0 }
 // A sheep that's `share` of the way through its leap over the fence.
 fn leaper(night: Night, shot: Shot, number: Number, goal: Point, share: F64) -> Figure {
   (x, y) = (shot.stage.line_x(0), walking_y(shot))
-  spring = mix(125.0, 200.0, quirk(number, 9))
+  spring = mix(125.0, 200.0, quirk(number, 9)) + (if shot.stage.is_upright { 90.0 } else { 0.0 })
   somersault = if quirk(number, 2) < 0.12 { math.tau * share } else { 0.0 }
+
+  // On an upright screen the pen is under the line, so a sheep dives before it doubles back.
+  swoop = if shot.stage.is_upright { y + 170.0 } else { y + 100.0 - spring }
   Figure {
     number,
     coat: night.coat_of(number),
     at: Point {
       x: bezier(x, x + 70.0, max(goal.x - 60.0, x + 190.0), goal.x, share),
-      y: bezier(y, y - spring, y + 100.0 - spring, goal.y, share),
+      y: bezier(y, y - spring, swoop, goal.y, share),
     },
     width: mix(walker_width, shot.sheep_width, share),
     mood: if share < 0.6 { :gleeful } else { :startled },
