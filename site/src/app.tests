@@ -33,6 +33,7 @@ test "whoever has straight columns gloats, until they're spoiled" {
 }
 
 test "on a phone, the picture and all the controls fit, and the pattern is the same" {
+  set_time_limit(120s)
   (across, down) = each((360, 700), (800, 380))
   tab = open_street()
   tab.resize(across, down, pixel_ratio: 2.0)

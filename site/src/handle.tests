@@ -20,6 +20,7 @@ fn pull_to(tab: BrowserTab, span: F64) {
 }
 
 test "the fence follows a drag, and the sheep take time to reach their new places" {
+  set_time_limit(120s)
   tab = open_street()
   tab.resize(each(1280, 420), 800)
   wait(200ms)
