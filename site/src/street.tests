@@ -1,5 +1,5 @@
 import test_tabs { BrowserTab, css, wait }
-import ./looking { coats_in_row, open_street }
+import ./looking { coats_in_row, letter_for, open_street, stage_of }
 
 with test_tabs
 
@@ -59,4 +59,33 @@ test "once a wider pen has brought the top into view, the view follows it again"
   tab.press("home")
   wait(2s)
   expect not tab.is_visible("Back to the top")
+}
+
+// Whether the third column is red and gold for two rows up from the bottom of the picture. A few of
+// the points fall on a numeral or an outline.
+fn shows_the_awning(tab: BrowserTab) -> Bool {
+  stage = stage_of(tab)
+  size = stage.sheep_width(3.0)
+  x = stage.pen_left + 2.12 * size
+  letters: List<Text> = List.filled_by(12, i => {
+    y = stage.height - (F64(i) + 0.5) / 6.0 * 0.78 * size
+    letter_for(tab.color_at(css("canvas"), x * stage.scale, y * stage.scale))
+  })
+
+  not letters.has("B") and letters.count(letter => letter is "R" | "G") >= 4
+}
+
+test "a stampede in a low window shows the awning, before and after a visit to sheep 1" {
+  set_time_limit(120s)
+  tab = open_street("/?pen=3")
+  tab.resize(1366, 650)
+  tab.click("Stampede")
+  wait(6s)
+  expect shows_the_awning(tab) and not shows_the_first_rows(tab)
+  tab.scroll_by(css("canvas"), 0.0, 5000.0)
+  wait(2s)
+  expect shows_the_first_rows(tab)
+  tab.click("Back to the top")
+  wait(200ms)
+  expect shows_the_awning(tab) and not shows_the_first_rows(tab)
 }
