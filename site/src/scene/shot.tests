@@ -1,5 +1,74 @@
+import ../rules/night { Pace }
 import ../rules/pattern { Sign }
-import ./watching { Screen, Sight, expect_the_top_in_view, watch }
+import ../rules/pen { Number, Width }
+import ./watching { Screen, Sight, expect_a_smooth_view, expect_the_top_in_view, watch }
+
+// A visitor may move the fence, or hold it between two widths, and then watches at some pace.
+data Turn { width: Width?, is_held: Bool, pace: Pace?, stay: Stay }
+type Visit = List<Turn> where it.size <= 8
+
+table Stay | ms: Int {
+  glance   | 100
+  look     | 700
+  stare    | 2000
+}
+
+test "whatever the paces, pauses and widths, the view follows the top smoothly" (
+  screen: Screen,
+  width: Width,
+  first_to_jump: Number,
+  visit: Visit,
+) {
+  set_time_limit(120s)
+  var night = Night(Sign(3, 4, width), head_start: first_to_jump - 1)
+  var sights: List<Sight> = [Sight(screen, night)]
+  for turn in visit {
+    if turn.width is some(chosen) { night.hold_fence(F64(chosen) + 0.4) }
+    if not turn.is_held { night.release_fence() }
+    sights += watch(screen, edit night, turn.stay.ms, turn.pace)
+  }
+
+  expect_the_top_in_view(sights)
+  expect_a_smooth_view(sights)
+}
+
+// The rows shown in each frame as the line starts, runs at its pace, and pauses.
+fn rows_shown(screen: Screen, width: Width, count: Int, pace: Pace) -> List<F64> {
+  var night = Night(Sign(3, 4, width), head_start: count)
+  var sights = watch(screen, edit night, 2500, pace)
+  sights += watch(screen, edit night, 1500, none)
+  sights.map(sight => sight.rows_shown())
+}
+
+fn expect_as_many_rows_as_at_amble(screen: Screen, width: Width, count: Int, pace: Pace) {
+  at_amble = rows_shown(screen, width, count, :amble).sorted()
+  for rows in rows_shown(screen, width, count, pace) {
+    expect at_amble[at_amble.size - 1] - 1.0 <= rows <= at_amble[0] + 1.0
+  }
+}
+
+test "every pace shows as much of a tall heap as Amble, to within a row" (
+  screen: Screen,
+  width: Width,
+  pace: Pace,
+) {
+  set_time_limit(120s)
+  expect_as_many_rows_as_at_amble(screen, width, 600, pace)
+}
+
+test "a stampede into a pen of 4 shows as many rows as Amble, to within one" {
+  expect_as_many_rows_as_at_amble(:low_laptop, 4, 400, :stampede)
+}
+
+test "a stampede into an empty pen of 2, a pause and then Amble never jerk the view" {
+  screen = Screen.all[each(0..Screen.all.size)]
+  var night = Night(Sign(3, 4, 2))
+  var sights = watch(screen, edit night, each(3000, 3040, 3080, 3120), :stampede)
+  sights += watch(screen, edit night, 2000, none)
+  sights += watch(screen, edit night, 3000, :amble)
+  expect_a_smooth_view(sights)
+  expect_the_top_in_view(sights)
+}
 
 test "a stampede into a pen of 3 leaves the awning in view" {
   var night = Night(Sign(3, 4, 3), head_start: 12)

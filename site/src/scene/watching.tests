@@ -15,7 +15,7 @@ pub table Screen | across: F64 | down: F64 {
   phone_on_side  | 512.0       | 380.0  // 800 by 380
 }
 
-pub fn Screen.stage(self) -> Stage { Stage(self.across, self.down) }
+pub fn Screen.stage(self) -> Stage { Stage(@across, @down) }
 
 pub data Sight {
   shot: Shot,
@@ -66,4 +66,41 @@ pub fn expect_the_top_in_view(sights: [Sight]) {
     first = if sight.is_settled { (last / sight.width - 2) * sight.width + 1 } else { last }
     for number in max(first, 1)..=last { expect sight.shows(number) }
   }
+}
+
+// How many rows' worth of landed sheep are in the picture, counting parts of sheep.
+pub fn Sight.rows_shown(self) -> F64 {
+  shown = @landed.sum(figure => {
+    ((@shot.stage.height - figure.at.y) / @shot.row_height + 0.5).clamp(0.0, 1.0)
+  })
+
+  shown / F64(@width)
+}
+
+// The view never sinks or outruns a stampede, and takes over ten frames to gain or lose that speed.
+// While the fence or a scramble moves the ground away, it's the top that has to hold steady.
+pub fn expect_a_smooth_view(sights: [Sight]) {
+  fastest = F64(Pace.stampede.sheep_a_second)
+  var last_speed: F64? = none
+  for i in 1..sights.size {
+    (before, after) = (sights[i - 1], sights[i])
+    if before.is_settled
+        and after.is_settled
+        and after.shot.fence_x.is_near(before.shot.fence_x, 0.001) {
+      speed = (room_in(after) - room_in(before)) * 1000.0 / F64(frame_ms)
+      expect -0.01 < speed < fastest + 0.01
+      expect speed.is_near(last_speed else speed, fastest / 10.0)
+      last_speed = speed
+    } else {
+      last_speed = none
+      top = before.sheep(before.landed_count) else continue
+      expect after.sheep(top.number) is some(moved)
+        and moved.at.y.is_near(top.at.y, before.shot.row_height / 2.0)
+    }
+  }
+}
+
+// How many sheep would fit between the ground and the line.
+fn room_in(sight: Sight) -> F64 {
+  (sight.shot.ground_y - sight.shot.lane_y) / sight.shot.row_height * F64(sight.width)
 }
