@@ -61,12 +61,12 @@ test "once a wider pen has brought the top into view, the view follows it again"
   expect not tab.is_visible("Back to the top")
 }
 
-// Whether the third column is red and gold for two rows up from the bottom of the picture. A few of
-// the points fall on a numeral or an outline.
+// Whether the third column is red and gold for two rows up from the bottom of the picture. The
+// points are right of the numerals, and about half of them fall on a face.
 fn shows_the_awning(tab: BrowserTab) -> Bool {
   stage = stage_of(tab)
   size = stage.sheep_width(3.0)
-  x = stage.pen_left + 2.12 * size
+  x = stage.pen_left + 2.78 * size
   letters: List<Text> = List.filled_by(12, i => {
     y = stage.height - (F64(i) + 0.5) / 6.0 * 0.78 * size
     letter_for(tab.color_at(css("canvas"), x * stage.scale, y * stage.scale))

@@ -17,7 +17,7 @@ pub type Heap {
   pub readonly sheep: List<Sheep> = [],
   pub readonly clock: Int = 0,  // In milliseconds, as the other times are.
   scrambled_at: Int = -scramble_ms,
-  stray_height: F64 = 0.0,  // How much too high the heap was when the fence last moved.
+  stray_rows_per_sheep: F64 = 0.0,  // How far off `rows_per_sheep` was when the fence last moved.
 }
   // The sheep are numbered 1, 2, 3 and so on, with none skipped or doubled.
   claim every i in 0..@sheep.size { @sheep[i].number == i + 1 }
@@ -38,7 +38,8 @@ pub fn Heap.admit(edit self) {
   number = Number.of(@sheep.size + 1) else return
 
   // In a scramble, it has to land on the heap as it is now, and then sink or rise with the rest.
-  @sheep.push(Sheep { number, jumped_at: @clock, stray: Point { y: @stray_height } })
+  stray = Point { y: F64(number) * @stray_rows_per_sheep }
+  @sheep.push(Sheep { number, jumped_at: @clock, stray })
 }
 
 // Each sheep sets off from wherever it is now, even if that's partway through the last scramble.
@@ -51,7 +52,7 @@ pub fn Heap.set_width(edit self, width: Width) {
     sheep: @sheep.map(sheep => Sheep { ..sheep, stray: @stray_at(sheep, width) }),
     clock: @clock,
     scrambled_at: @clock,
-    stray_height: @height() - F64(@sheep.size) / F64(width),
+    stray_rows_per_sheep: @rows_per_sheep() - 1.0 / F64(width),
   }
 }
 
@@ -88,9 +89,9 @@ pub fn Heap.bounce_of(self, sheep: Sheep) -> F64 {
   hops(@crossing(sheep), count: min(distance.ceil() + 1.0, 4.0)) * min(distance, 1.0)
 }
 
-// How many rows the sheep would fill if the top one were spread evenly.
-pub fn Heap.height(self) -> F64 {
-  F64(@sheep.size) / F64(@width) + @stray_height * @climb_left()
+// This is one over the width, except that it changes smoothly in a scramble.
+pub fn Heap.rows_per_sheep(self) -> F64 {
+  1.0 / F64(@width) + @stray_rows_per_sheep * @climb_left()
 }
 
 // Each sheep crosses the pen at its own speed.

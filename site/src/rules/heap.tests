@@ -57,6 +57,7 @@ test "the last sheep stays on top while a tall heap collapses, even if it jumps 
   while not heap.is_settled() {
     heap.pass_time(100)
     heap.admit()
-    expect (spots(heap)[heap.sheep.size - 1].y - heap.height()).abs() < 1.0
+    height = F64(heap.sheep.size) * heap.rows_per_sheep()
+    expect (spots(heap)[heap.sheep.size - 1].y - height).abs() < 1.0
   }
 }

@@ -5,6 +5,7 @@ import ./heap { Heap, leap_ms }
 import ./motion { mix }
 import ./pattern { Sign }
 import ./pen { flock_size, narrowest, widest }
+import ./trail { Trail }
 
 // The distance from one sheep in the line to the next, in the small steps that the line moves by.
 pub const gap = 1000
@@ -28,6 +29,7 @@ pub type Night {
   pub readonly counts: Counts,
   pub readonly heap: Heap,
   pub readonly stride: Size = 0,  // How far the line has moved since the last sheep jumped.
+  trail: Trail,
 
   // Where the fence stands, in sheep from the left. It glides, so it's often between two widths.
   pub readonly fence: F64,
@@ -40,7 +42,12 @@ pub fn Night.new(sign: Sign, head_start: Int = 0) -> Night {
   var pile = Heap(sign.width)
   for _ in 0..head_start { pile.admit() }
   pile.pass_time(10 * leap_ms)
-  Night { counts: sign.counts, heap: pile, fence: F64(sign.width) }
+  Night {
+    counts: sign.counts,
+    heap: pile,
+    trail: Trail(pile.sheep.size * gap),
+    fence: F64(sign.width),
+  }
 }
 
 pub fn Night.sign(self) -> Sign { Sign { counts: @counts, width: @heap.width } }
@@ -69,6 +76,7 @@ pub fn Night.advance(edit self, ms: u16, pace: Pace?) {
   @fence = mix(@held_at else F64(@heap.width), @fence, (F64(ms) / -90.0).exp())
 
   // Going by milliseconds keeps two sheep from jumping together in a long frame.
+  var distances = List<Int>()
   for _ in 0..ms {
     @heap.pass_time(1)
     if not @heap.is_full() { @stride += pace?.sheep_a_second else 0 }
@@ -76,7 +84,11 @@ pub fn Night.advance(edit self, ms: u16, pace: Pace?) {
       @stride = @stride % gap
       @heap.admit()
     }
+
+    distances.push(@heap.sheep.size * gap + @stride)
   }
+
+  @trail.extend(distances)
 }
 
 // How far a sheep that's still in the line has to go before it jumps.
@@ -111,5 +123,5 @@ pub fn Night.seconds(self) -> F64 { F64(@heap.clock) / 1000.0 }
 
 pub fn Night.is_over(self) -> Bool { @landed_count() == flock_size }
 
-// The heap's height in rows. It counts part of the next sheep, so that it grows without jerks.
-pub fn Night.height(self) -> F64 { @heap.height() + F64(@stride) / F64(gap) / @fence }
+// How many rows the landed sheep fill. It counts part of the next to land, to grow without jerks.
+pub fn Night.landed_height(self) -> F64 { @trail.a_leap_ago() / F64(gap) * @heap.rows_per_sheep() }

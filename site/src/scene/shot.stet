@@ -24,10 +24,10 @@ pub data Shot {
 pub fn Shot.new(stage: Stage, night: Night, lookout: F64? = none) -> Shot {
   sheep_width = stage.sheep_width(night.fence)
   row_height = sheep_width * sheep_shape
-  needed = stage.lane_y + headroom + (night.height() + 1.0) * row_height
+  needed = stage.lane_y + headroom + (night.landed_height() + 1.0) * row_height
   full_rise = max(needed - stage.floor_y(), 0.0)
   rise = match lookout {
-    some(below) => min(below * rows_per_sheep(night) * row_height, full_rise)
+    some(below) => min(below * night.heap.rows_per_sheep() * row_height, full_rise)
     none => full_rise
   }
 
@@ -58,11 +58,5 @@ pub fn Shot.is_at_top(self) -> Bool { @lane_y >= @stage.lane_y }
 pub fn Shot.lookout_after(self, night: Night, distance: F64) -> F64? {
   moved = max(distance, -@altitude())
   if @lane_y + moved >= @stage.lane_y { return none }
-  (@altitude() + moved) / @row_height / rows_per_sheep(night)
-}
-
-// This is one over the width, except that it changes smoothly in a scramble.
-fn rows_per_sheep(night: Night) -> F64 {
-  if night.heap.sheep.is_empty() { return 1.0 / F64(night.heap.width) }
-  night.heap.height() / F64(night.heap.sheep.size)
+  (@altitude() + moved) / @row_height / night.heap.rows_per_sheep()
 }
