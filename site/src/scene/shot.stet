@@ -25,7 +25,7 @@ pub fn Shot.new(stage: Stage, night: Night, lookout: F64? = none) -> Shot {
   sheep_width = stage.sheep_width(night.fence)
   row_height = sheep_width * sheep_shape
   needed = stage.lane_y + headroom + (night.landed_height() + 1.0) * row_height
-  full_rise = max(needed - stage.floor_y(), 0.0)
+  full_rise = lift_off((needed - stage.floor_y()) / row_height) * row_height
   rise = match lookout {
     some(below) => min(below * night.heap.rows_per_sheep() * row_height, full_rise)
     none => full_rise
@@ -39,6 +39,14 @@ pub fn Shot.new(stage: Stage, night: Night, lookout: F64? = none) -> Shot {
     lane_y: stage.lane_y - (full_rise - rise),
     ground_y: stage.floor_y() + rise,
   }
+}
+
+// How many rows the view rises for a heap that's `excess` rows too tall. It sets off slowly, a row
+// early, so as not to go from rest to the heap's full speed at once.
+fn lift_off(excess: F64) -> F64 {
+  if excess >= 1.0 { return excess }
+  run_up = max(excess + 1.0, 0.0)
+  run_up * run_up / 4.0
 }
 
 // Where a spot in the heap is on the stage. A fence that's closing in pushes sheep ahead of it.

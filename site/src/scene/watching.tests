@@ -78,7 +78,6 @@ pub fn Sight.rows_shown(self) -> F64 {
 }
 
 // The view never sinks or outruns a stampede, and takes over ten frames to gain or lose that speed.
-// While the fence or a scramble moves the ground away, it's the top that has to hold steady.
 pub fn expect_a_smooth_view(sights: [Sight]) {
   fastest = F64(Pace.stampede.sheep_a_second)
   var last_speed: F64? = none
@@ -86,17 +85,28 @@ pub fn expect_a_smooth_view(sights: [Sight]) {
     (before, after) = (sights[i - 1], sights[i])
     if before.is_settled
         and after.is_settled
-        and after.shot.fence_x.is_near(before.shot.fence_x, 0.001) {
+        and after.shot.fence_x.is_near(before.shot.fence_x, 0.00001) {
       speed = (room_in(after) - room_in(before)) * 1000.0 / F64(frame_ms)
       expect -0.01 < speed < fastest + 0.01
       expect speed.is_near(last_speed else speed, fastest / 10.0)
       last_speed = speed
     } else {
       last_speed = none
-      top = before.sheep(before.landed_count) else continue
-      expect after.sheep(top.number) is some(moved)
-        and moved.at.y.is_near(top.at.y, before.shot.row_height / 2.0)
+      if before.landed_count > 0 { expect_the_view_to_ride_the_top(before, after) }
     }
+  }
+}
+
+// Moving the fence changes the heap's height quickly. The view goes no further than the top does,
+// and while the ground is out of sight, it holds the top steady. Half a row allows for the hopping.
+fn expect_the_view_to_ride_the_top(before: Sight, after: Sight) {
+  top = before.sheep(before.landed_count) else panic("the top sheep isn't painted")
+  moved = after.sheep(top.number) else panic("the top sheep has vanished")
+  (drift, rise) = (moved.at.y - top.at.y, after.shot.ground_y - before.shot.ground_y)
+  half_a_row = before.shot.row_height / 2.0
+  expect rise.abs() < (rise - drift).abs() + half_a_row
+  if min(before.shot.ground_y, after.shot.ground_y) > before.shot.stage.height {
+    expect drift.abs() < half_a_row
   }
 }
 
