@@ -115,3 +115,11 @@ test "sheep 1 stays in view for someone who has scrolled down in a stampede" {
 
   expect_the_top_in_view([Sight(:low_laptop, night)])
 }
+
+test "dragging the fence doesn't lift the heap into the line" {
+  var night = Night(Sign(3, 4, 3), head_start: 193)
+  for width in each<List<Int>>([9, 5, 2, 2], [4, 5, 6, 7, 8, 9, 10, 9, 8, 7, 6, 5, 4, 3, 2]) {
+    night.hold_fence(F64(width))
+    expect_the_top_in_view(watch(:laptop, edit night, 100, none))
+  }
+}
