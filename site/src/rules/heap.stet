@@ -5,11 +5,13 @@ import ./pen { Number, Place, Width, flock_size, place_of }
 
 pub const leap_ms = 1000
 pub const scramble_ms = 1300
+const drop_ms = 150  // How long a sheep takes to come down from a hop that's interrupted.
 
 pub data Sheep {
   number: Number,
   jumped_at: Int,
   stray: Point = Point {},  // How far from its place it was when the fence last moved.
+  last_bounce: F64 = 0.0,   // How high it was in its hop then, which `stray` leaves out.
 }
 
 pub type Heap {
@@ -49,17 +51,18 @@ pub fn Heap.set_width(edit self, width: Width) {
   if width == @width { return }
   self = Heap {
     width,
-    sheep: @sheep.map(sheep => Sheep { ..sheep, stray: @stray_at(sheep, width) }),
+    sheep: @sheep.map(sheep => @sent_off(sheep, width)),
     clock: @clock,
     scrambled_at: @clock,
     stray_rows_per_sheep: @rows_per_sheep() - 1.0 / F64(width),
   }
 }
 
-fn Heap.stray_at(self, sheep: Sheep, width: Width) -> Point {
-  now = @spot_of(sheep)
+fn Heap.sent_off(self, sheep: Sheep, width: Width) -> Sheep {
+  now = @footing_of(sheep)
   goal = middle_of(place_of(sheep.number, width))
-  Point { x: now.x - goal.x, y: now.y - goal.y }
+  stray = Point { x: now.x - goal.x, y: now.y - goal.y }
+  Sheep { ..sheep, stray, last_bounce: @bounce_of(sheep) }
 }
 
 pub fn middle_of(place: Place) -> Point {
@@ -70,11 +73,17 @@ pub fn middle_of(place: Place) -> Point {
 pub fn Heap.spot_of(self, sheep: Sheep) -> Point {
   claim if @is_settled() { identical(result, middle_of(place_of(sheep.number, @width))) }
 
+  if @is_settled() { return middle_of(place_of(sheep.number, @width)) }
+  footing = @footing_of(sheep)
+  Point { ..footing, y: footing.y + 0.4 * @bounce_of(sheep) }
+}
+
+// Where a sheep would be if it didn't hop.
+fn Heap.footing_of(self, sheep: Sheep) -> Point {
   goal = middle_of(place_of(sheep.number, @width))
-  if @is_settled() { return goal }
   Point {
     x: goal.x + sheep.stray.x * (1.0 - ease_out(@crossing(sheep))),
-    y: goal.y + sheep.stray.y * @climb_left() + 0.4 * @bounce_of(sheep),
+    y: goal.y + sheep.stray.y * @climb_left(),
   }
 }
 
@@ -83,10 +92,12 @@ pub fn Heap.is_clambering(self, sheep: Sheep) -> Bool {
   sheep.stray.x.abs() > 0.1 and @crossing(sheep) < 1.0
 }
 
-// How high a sheep is in its hop over its neighbors, from 0 to 1.
+// How high a sheep is in its hop over its neighbors, from 0 to 1. A new hop doesn't add to one
+// that was interrupted, or dragging the fence would lift the heap into the line.
 pub fn Heap.bounce_of(self, sheep: Sheep) -> F64 {
   distance = sheep.stray.x.abs()
-  hops(@crossing(sheep), count: min(distance.ceil() + 1.0, 4.0)) * min(distance, 1.0)
+  hop = hops(@crossing(sheep), count: min(distance.ceil() + 1.0, 4.0)) * min(distance, 1.0)
+  max(hop, sheep.last_bounce * (1.0 - progress(@clock - @scrambled_at, drop_ms)))
 }
 
 // This is one over the width, except that it changes smoothly in a scramble.
