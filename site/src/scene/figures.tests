@@ -1,3 +1,4 @@
+import ../rules/night { Pace }
 import ../rules/pattern { Sign }
 import ./stage { Stage }
 
@@ -55,4 +56,15 @@ test "a new count startles just the sheep whose color changes" {
   night.advance(100, none)
   startled = figures(night, Shot(screens[0], night)).filter(figure => figure.mood == :startled)
   expect startled.map(figure => Int(figure.number)).sorted() == [2, 3, 4, 8, 9]
+}
+
+test "sheep that are still in the air squash nobody" (sign: Sign, pace: Pace, ms: u8) {
+  var night = Night(sign, head_start: 40)
+  night.advance(2000 + u16(ms), pace)
+  landed = night.landed_count()
+  for figure in figures(night, Shot(screens[0], night)) {
+    if landed - sign.width < figure.number <= landed {
+      expect figure.mood is :calm | :nosy | :smug | :blinking
+    }
+  }
 }
