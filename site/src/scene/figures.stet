@@ -100,7 +100,7 @@ fn bezier(from: F64, first_pull: F64, second_pull: F64, to: F64, share: F64) -> 
 fn lodger(night: Night, shot: Shot, sheep: Sheep, at: Point) -> Figure {
   (number, clock) = (sheep.number, night.heap.clock)
   coat = night.coat_of(number)
-  load = (night.heap.sheep.size - number) / night.heap.width
+  load = (night.landed_count() - number) / night.heap.width
   mood = with_blinks(resting_mood(number, coat, load), number, clock)
   breath = 0.015 * (F64(clock) / 520.0 + 9.0 * quirk(number, 3)).sin()
   flinch = hops(progress(night.since_repainted(number) else flinch_ms, flinch_ms))
