@@ -30,6 +30,8 @@ motion. "Start over" empties the pen and keeps your numbers.
 - A gold sheep belongs to both keepers, so both can gloat at once. They gloat in their sleep, too.
 - A boast follows the numbers at once, without waiting for the sheep to land or settle.
 - A new count repaints the sheep that are already in the pen.
+- The view follows the sheep that have landed, so it eases into a new pace about a second after the
+  line does. Sheep in the air take up no room, and squash nobody.
 
 ## The rules that it keeps
 
@@ -50,7 +52,13 @@ motion. "Start over" empties the pen and keeps your numbers.
   from the canvas, along with a ribbon's color and the ink of two numbers.
 - No sheep teleports when the fence moves, even in the middle of another scramble, and after a
   nudge each travels in small steps.
-- The view rises with the heap, and stays where it's scrolled to.
+- The view rises with the heap, and stays where it's scrolled to. Unless you've scrolled away, the
+  following hold. Tests check them frame by frame, for generated paces, pauses and fence moves on
+  five sizes of laptop and phone.
+  - The last sheep to land is in the picture and below the waiting line, even in a scramble.
+  - Outside a scramble, so are the top two full rows, once that many have landed.
+  - Every pace shows as much of the heap as Amble does, to within one row.
+  - The view doesn't jump or jerk at a landing, a change of pace or a pause.
 - A ribbon flies for each boast, and falls when it's spoiled.
 - Paint goes on as a sheep passes the brush.
 - The patterns' names, the captions, the tally, the controls, the address and the phone layout.
