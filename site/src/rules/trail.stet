@@ -2,8 +2,8 @@
 // after they jump, so where the line was a leap ago says how many have landed, at any pace.
 import ./heap { leap_ms }
 
-// How long the view takes over a change of pace. Meanwhile it's out by up to what jumps in an eighth
-// of this time, which has to stay under one sheep for the heap to keep its headroom.
+// How long the view takes over a change of pace. Meanwhile it's out by up to what jumps in an
+// eighth of this time, which has to stay under one sheep for the heap to keep its headroom.
 const easing_ms = 500
 
 pub type Trail { distances: List<Int> }  // The oldest is first.
