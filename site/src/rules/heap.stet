@@ -24,6 +24,11 @@ pub type Heap {
   // The sheep are numbered 1, 2, 3 and so on, with none skipped or doubled.
   claim every i in 0..@sheep.size { @sheep[i].number == i + 1 }
   claim @sheep.size <= flock_size
+  // They jumped in that order, and so they land in it.
+  claim every later in 0..@sheep.size {
+    every earlier in 0..later { @sheep[earlier].jumped_at <= @sheep[later].jumped_at }
+  }
+  claim @clock >= 0 and every i in 0..@sheep.size { 0 <= @sheep[i].jumped_at <= @clock }
 
 pub fn Heap.new(width: Width) -> Heap { Heap { width } }
 
@@ -31,11 +36,18 @@ pub fn Heap.is_full(self) -> Bool { @sheep.size == flock_size }
 
 pub fn Heap.is_settled(self) -> Bool { @clock - @scrambled_at >= scramble_ms }
 
+// Whether each sheep of the `earlier` heap is still here, and still jumped when it did.
+pub spec fn Heap.carries_on(self, earlier: Heap) -> Bool {
+  @clock >= earlier.clock
+    and @sheep.size >= earlier.sheep.size
+    and every i in 0..earlier.sheep.size { @sheep[i].jumped_at == earlier.sheep[i].jumped_at }
+}
+
 pub fn Heap.pass_time(edit self, ms: Size) { @clock += ms }
 
 // Lets the next sheep jump, if there's one left.
 pub fn Heap.admit(edit self) {
-  claim @sheep.size == min(old @sheep.size + 1, flock_size)
+  claim @sheep.size == min(old @sheep.size + 1, flock_size) and @carries_on(old self)
 
   number = Number.of(@sheep.size + 1) else return
 
@@ -47,6 +59,7 @@ pub fn Heap.admit(edit self) {
 // Each sheep sets off from wherever it is now, even if that's partway through the last scramble.
 pub fn Heap.set_width(edit self, width: Width) {
   claim @width == width and @sheep.size == old @sheep.size
+  claim @carries_on(old self) and @clock == old @clock
 
   if width == @width { return }
   self = Heap {

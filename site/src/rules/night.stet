@@ -114,14 +114,34 @@ pub fn Night.since_repainted(self, number: pen.Number) -> Int? {
   @heap.clock - repaint.at
 }
 
-// How many sheep have come down in the pen. They land in the order that they jumped.
+// How many sheep have come down in the pen.
 pub fn Night.landed_count(self) -> Int {
-  @heap.sheep.partition_point(sheep => @heap.clock - sheep.jumped_at >= leap_ms)
+  // They land in the order that they jumped: this many have finished their leap, and no others.
+  claim 0 <= result <= @heap.sheep.size
+  claim every i in 0..@heap.sheep.size {
+    (i < result) == (@heap.sheep[i].jumped_at + leap_ms <= @heap.clock)
+  }
+
+  count = @heap.sheep.partition_point(sheep => @heap.clock - sheep.jumped_at >= leap_ms)
+  prove if count > 0 { @heap.sheep[count - 1].jumped_at + leap_ms <= @heap.clock }
+  prove if count < @heap.sheep.size { @heap.sheep[count].jumped_at + leap_ms > @heap.clock }
+  count
+}
+
+pub proof fn the_tally_never_falls(earlier: Night, later: Night) {
+  require later.heap.carries_on(earlier.heap)
+  claim later.landed_count() >= earlier.landed_count()
 }
 
 pub fn Night.seconds(self) -> F64 { F64(@heap.clock) / 1000.0 }
 
-pub fn Night.is_over(self) -> Bool { @landed_count() == flock_size }
+pub fn Night.is_over(self) -> Bool {
+  claim result
+    == (@heap.sheep.size == 1000
+      and every sheep in @heap.sheep { sheep.jumped_at + leap_ms <= @heap.clock })
+
+  @landed_count() == flock_size
+}
 
 // How many rows the landed sheep fill. It counts part of the next to land, to grow without jerks.
 pub fn Night.landed_height(self) -> F64 { @trail.a_leap_ago() / F64(gap) * @heap.rows_per_sheep() }
