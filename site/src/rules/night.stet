@@ -36,9 +36,14 @@ pub type Night {
   held_at: F64? = none,
   last_repaint: Repaint? = none,
 }
+  claim @stride < gap
 
 // Begins with `head_start` sheep already lying in the pen.
 pub fn Night.new(sign: Sign, head_start: Int = 0) -> Night {
+  claim result.sign() == sign and result.stride == 0
+  claim result.heap.sheep.size == head_start.clamp(0, flock_size)
+  claim result.landed_count() == result.heap.sheep.size
+
   var pile = Heap(sign.width)
   for _ in 0..head_start { pile.admit() }
   pile.pass_time(10 * leap_ms)
@@ -52,8 +57,16 @@ pub fn Night.new(sign: Sign, head_start: Int = 0) -> Night {
 
 pub fn Night.sign(self) -> Sign { Sign { counts: @counts, width: @heap.width } }
 
+// Whether no sheep has come or gone since `earlier`, or got any further in the line or its leap.
+spec fn Night.has_the_flock_of(self, earlier: Night) -> Bool {
+  @heap.carries_on(earlier.heap)
+    and @heap.sheep.size == earlier.heap.sheep.size
+    and @heap.clock == earlier.heap.clock
+    and @stride == earlier.stride
+}
+
 pub fn Night.set_sign(edit self, sign: Sign) {
-  claim @sign() == sign and @heap.sheep.size == old @heap.sheep.size
+  claim @sign() == sign and @has_the_flock_of(old self)
 
   if sign.counts != @counts { @last_repaint = Repaint { at: @heap.clock, before: @counts } }
   @counts = sign.counts
@@ -63,15 +76,39 @@ pub fn Night.set_sign(edit self, sign: Sign) {
 
 // The fence follows the hand, and the rows take the nearest whole number of sheep.
 pub fn Night.hold_fence(edit self, span: F64) {
+  claim @counts == old @counts and @has_the_flock_of(old self)
+  claim if 2.0 <= span <= 20.0 { @held_at == span and F64(@heap.width) == span.round() }
+  claim if span < 2.0 { @held_at == 2.0 and @heap.width == 2 }
+  claim if span > 20.0 { @held_at == 20.0 and @heap.width == 20 }
+
   @held_at = span.clamp(F64(narrowest), F64(widest))
-  @heap.set_width(span.round().to_int_clamped(narrowest, widest))
+  @heap.set_width(nearest_width(span))
 }
 
-pub fn Night.release_fence(edit self) { @held_at = none }
+fn nearest_width(span: F64) -> pen.Width {
+  claim if 2.0 <= span <= 20.0 { F64(result) == span.round() }
+
+  span.round().to_int_clamped(narrowest, widest)
+}
+
+pub fn Night.release_fence(edit self) {
+  claim identical(self, Night { ..old self, held_at: none })
+
+  @held_at = none
+}
 
 // With no pace the line waits, but those who have jumped still land and clamber.
 pub fn Night.advance(edit self, ms: u16, pace: Pace?) {
   claim @sign() == old @sign()
+  claim @heap.clock == old @heap.clock + ms and @heap.carries_on(old @heap)
+
+  // A sheep jumps for each whole one that's due at this pace, and the fraction is carried over.
+  spec thousandths_due = old @stride + Int(ms) * (pace?.sheep_a_second else 0)
+  claim @heap.sheep.size == min(old @heap.sheep.size + thousandths_due / 1000, flock_size)
+  claim if not @heap.is_full() { @stride == thousandths_due % 1000 }
+  claim every i in old @heap.sheep.size..@heap.sheep.size {
+    @heap.sheep[i].jumped_at > old @heap.clock
+  }
 
   @fence = mix(@held_at else F64(@heap.width), @fence, (F64(ms) / -90.0).exp())
 
