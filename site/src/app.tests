@@ -1,5 +1,6 @@
 import test_tabs { BrowserTab, css, open_blank_tab, wait }
 import ./looking { coats_in_row, letter_for, open_street, stage_of }
+import ./scene/watching { Screen }
 
 with test_tabs
 
@@ -42,6 +43,17 @@ test "on a phone, the picture and all the controls fit, and the pattern is the s
   for box in tab.bounding_boxes(css("button")) { expect box.y + box.height <= F64(down) }
   expect tab.bounding_box(css("canvas")).height > 370.0
   expect coats_in_row(tab, 1, 9) == "..G..RB.R"
+}
+
+// If the layout has changed on purpose, put the new sizes in Screen, to test the view at those.
+test "the canvas has the sizes that the frame-by-frame tests assume, even with the longest captions" {
+  set_time_limit(120s)
+  tab = open_street(each("/", "/?baker=10&barber=11&pen=2", "/?baker=10&barber=10&pen=19"))
+  for screen in Screen.all {
+    tab.resize(screen.window.0, screen.window.1)
+    box = tab.bounding_box(css("canvas"))
+    expect (screen, box.width.round(), box.height.round()) == (screen, screen.across, screen.down)
+  }
 }
 
 test "both fall asleep at the thousandth sheep, and starting over wakes them" {

@@ -6,13 +6,13 @@ import ./stage { Stage }
 
 pub const frame_ms = 16
 
-// The size of the canvas in each of these windows.
-pub table Screen | across: F64 | down: F64 {
-  low_laptop     | 1366.0      | 526.0  // 1366 by 650
-  laptop         | 1280.0      | 676.0  // 1280 by 800
-  phone          | 390.0       | 532.0  // 390 by 800
-  small_phone    | 375.0       | 332.0  // 375 by 600
-  phone_on_side  | 512.0       | 380.0  // 800 by 380
+// The size of the canvas in each of these windows. A test in app.tests holds them to the real page.
+pub table Screen | window: (Int, Int) | across: F64 | down: F64 {
+  low_laptop     | (1366, 650)        | 1366.0      | 526.0
+  laptop         | (1280, 800)        | 1280.0      | 676.0
+  phone          | (390, 800)         | 390.0       | 532.0
+  small_phone    | (375, 600)         | 375.0       | 332.0
+  phone_on_side  | (800, 380)         | 512.0       | 380.0
 }
 
 pub fn Screen.stage(self) -> Stage { Stage(@across, @down) }
