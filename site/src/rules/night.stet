@@ -137,6 +137,10 @@ pub fn Night.distance_to_jump(self, number: Int) -> Int {
 pub fn Night.coat_of(self, number: pen.Number) -> Coat {
   claim if number <= @heap.sheep.size { result == @counts.coat_of(number) }
 
+  spec to_go = (number - @heap.sheep.size) * gap - @stride
+  claim (result is :red | :gold) == (number % @counts.baker == 0 and to_go <= station_of(:baker))
+  claim (result is :blue | :gold) == (number % @counts.barber == 0 and to_go <= station_of(:barber))
+
   coat_from(@has_paint(number, :baker), @has_paint(number, :barber))
 }
 

@@ -25,6 +25,7 @@ pub data Boast { keeper: Keeper, words: Text, is_tied: Bool }
 
 pub fn boast_of(sign: Sign, keeper: Keeper) -> Boast? {
   claim (result is not none) == sign.is_gloating(keeper)
+  claim if result is some(boast) { boast.keeper == keeper }
 
   if not sign.is_gloating(keeper) { return none }
   is_tied = sign.is_gloating(:baker) and sign.is_gloating(:barber)
@@ -43,6 +44,12 @@ pub fn boast_of(sign: Sign, keeper: Keeper) -> Boast? {
 pub data Ribbon { boast: Boast, flown_ms: Int = 0, fallen_ms: Int? = none }
 
 pub fn advance_ribbons(edit ribbons: List<Ribbon>, sign: Sign, ms: Int) {
+  // A keeper has a ribbon flying exactly when they're gloating.
+  claim every keeper: Keeper {
+    sign.is_gloating(keeper)
+      == any ribbon in ribbons { ribbon.boast.keeper == keeper and ribbon.fallen_ms is none }
+  }
+
   for edit ribbon in ribbons {
     if ribbon.fallen_ms is none and boast_of(sign, ribbon.boast.keeper) == ribbon.boast {
       ribbon.flown_ms += ms
