@@ -24,12 +24,34 @@ pub data Figure {
   kick: F64? = none,  // How far its legs are swung out, or none if they're tucked in.
 }
 
+spec fn times_drawn(drawn: [Figure], number: Int) -> Int {
+  drawn.count(figure => figure.number == number)
+}
+
 // Every sheep in view, from the back to the front.
 pub fn figures(night: Night, shot: Shot) -> List<Figure> {
+  claim every number: Int { times_drawn(result, number) <= 1 }
+  claim every figure in result { figure.coat == night.coat_of(figure.number) }
+
+  // A sheep in the air is always drawn. A landed one is drawn at its spot, if that's in the
+  // picture.
+  claim every sheep in night.heap.sheep {
+    at = shot.locate(night.heap.spot_of(sheep))
+    if night.heap.clock < sheep.jumped_at + leap_ms {
+      any figure in result { figure.number == sheep.number }
+    } else if -shot.row_height < at.y < shot.stage.height + shot.row_height {
+      any figure in result { figure.number == sheep.number and identical(figure.at, at) }
+    }
+  }
+
   var lying = List<Figure>(), moving = walkers(night, shot)
 
   // A face is at the top right, so this order leaves each one clear of its neighbors' wool.
-  for sheep in reverse night.heap.sheep {
+  for i, sheep in reverse night.heap.sheep {
+    invariant every number: Int {
+      times_drawn(lying, number) + times_drawn(moving, number) <= if number > i { 1 } else { 0 }
+    }
+
     at = shot.locate(night.heap.spot_of(sheep))
     age = night.heap.clock - sheep.jumped_at
     if age < leap_ms {
@@ -45,6 +67,12 @@ pub fn figures(night: Night, shot: Shot) -> List<Figure> {
 
 // The sheep that are still in the line.
 fn walkers(night: Night, shot: Shot) -> List<Figure> {
+  claim every i in 0..result.size { result[i].number == night.heap.sheep.size + 1 + i }
+  claim every figure in result { figure.coat == night.coat_of(figure.number) }
+  claim every number: Int {
+    times_drawn(result, number) <= if number > night.heap.sheep.size { 1 } else { 0 }
+  }
+
   var line = List<Figure>()
   for number in night.heap.sheep.size + 1..=flock_size {
     distance = night.distance_to_jump(number)
