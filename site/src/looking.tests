@@ -1,5 +1,10 @@
 // Reads the picture back from the canvas's pixels.
 import test_tabs { BrowserTab, TestColor, css, open_blank_tab, wait }
+import ./rules/night { Night }
+import ./rules/pattern { Sign }
+import ./rules/pen { Width }
+import ./scene/figures { Figure, figures }
+import ./scene/shot { Shot }
 import ./scene/stage { Stage }
 
 pub fn stage_of(tab: BrowserTab) -> Stage {
@@ -31,6 +36,33 @@ pub fn coats_in_row(tab: BrowserTab, row: Int, width: Int) -> Text {
     .join("")
 }
 
+// Where to look for the sheep of a heap at rest: those that are wholly in the picture, from the top
+// row down and from left to right. What they are has to be read from the canvas.
+pub fn rows_in_picture(tab: BrowserTab, width: Width, count: Int) -> List<List<Figure>> {
+  night = Night(Sign(2, 2, width), head_start: count)
+  shot = Shot(stage_of(tab), night)
+  var rows = List<List<Figure>>()
+  for figure in figures(night, shot).sorted_by(it => (it.at.y, it.at.x)) {
+    if not (shot.lane_y < figure.at.y < shot.stage.height - shot.row_height / 2.0) { continue }
+    if rows.is_empty() or rows[rows.size - 1][0].at.y != figure.at.y { rows.push([]) }
+    rows[rows.size - 1].push(figure)
+  }
+
+  rows
+}
+
+// The color at a point of a sheep, in hundredths of its width from its middle.
+pub fn color_on(tab: BrowserTab, stage: Stage, figure: Figure, x: F64, y: F64) -> TestColor {
+  (cosine, sine, unit) = (figure.tilt.cos(), figure.tilt.sin(), figure.width / 100.0)
+  across = figure.at.x + (x * cosine - y * sine) * unit
+  down = figure.at.y + (x * sine + y * cosine) * unit
+  tab.color_at(css("canvas"), across * stage.scale, down * stage.scale)
+}
+
+pub fn coat_at(tab: BrowserTab, stage: Stage, figure: Figure) -> Str {
+  letter_for(color_on(tab, stage, figure, -8.0, -21.0))
+}
+
 // Opens the page with few frames a second, which keeps tests quick, and lets it draw the first.
 pub fn open_street(address: Str = "/") -> BrowserTab {
   tab = open_blank_tab()
@@ -38,4 +70,25 @@ pub fn open_street(address: Str = "/") -> BrowserTab {
   tab.visit(address)
   wait(450ms)
   tab
+}
+
+// The line hasn't begun to move, so a test knows just how far it goes.
+pub fn open_paused(address: Str) -> BrowserTab {
+  tab = open_blank_tab()
+  tab.set_reduced_motion(true)
+  tab.set_frame_rate(5)
+  tab.visit(address)
+  wait(450ms)
+  tab
+}
+
+// Lets 14 sheep jump each second, and waits for them to land. A small window is quicker to paint.
+pub fn stampede_for(tab: BrowserTab, time: Duration) {
+  tab.resize(375, 600)
+  tab.click("Stampede")
+  wait(time)
+  tab.click("Pause")
+  wait(2s)
+  tab.resize(1280, 800)
+  wait(400ms)
 }
