@@ -1,0 +1,147 @@
+// Reads the sheep's numbers back from the canvas, a digit at a time.
+import test_tabs { BrowserTab, css, wait }
+import ../looking { coat_at, color_on, open_paused, rows_in_picture, stage_of, stampede_for }
+import ../scene/stage { Stage }
+
+with test_tabs
+
+// How the digits look at three points across and seven down. A ? is on the edge of a stroke. Any
+// two differ at three points or more, so a digit with one point wrong is still nearest to itself.
+const dotted_digits = [
+  ".## .#. ?## ?## .## ### .## ### ?## ?##",
+  "#.# ?#. #.# #?# .## #.. ... ?.# #.# #.#",
+  "#.# .#. ..# .#. .## ##? #?. .#? ##? #.#",
+  "#.# .#. .?# .## ??# ### ### .#. .## #?#",
+  "#.# .#. .#. ..# ### ..# #.# .#. #.# ..#",
+  "#.# .#. ?.. ..# ### ..# #.# .#. #.# .?#",
+  "?#. ### ##? ##. .?? ##. ?#. .?. ##? #..",
+]
+
+// Where those points are, from the middle of a digit's foot.
+const dot_xs = [-7.0, 1.0, 6.0]
+const dot_ys = [-31.0, -27.0, -20.0, -17.0, -11.0, -8.0, 0.0]
+
+fn dots_of(digit: Int) -> Text {
+  dotted_digits.map(row => row[4 * digit..4 * digit + 3]).join("")
+}
+
+fn differences(one: Str, other: Str) -> Int {
+  List.filled_by(one.size, i => (one[i], other[i])).count(pair => pair is ('#', '.') | ('.', '#'))
+}
+
+test "the reader can tell any two digits apart" {
+  for digit in 0..10 {
+    for other in 0..digit { expect differences(dots_of(digit), dots_of(other)) >= 3 }
+  }
+}
+
+fn digit_like(dots: Str) -> Text {
+  for digit in 0..10 {
+    if differences(dots, dots_of(digit)) <= 1 { return "{digit}" }
+  }
+
+  "?"
+}
+
+fn is_ink(color: test_tabs.TestColor, coat: Str) -> Bool {
+  match coat {
+    "R" => color.g > 140
+    "B" => color.r > 130
+    "G" => color.g < 110
+    else => color.r < 165
+  }
+}
+
+// `layout` is the number that should be there. It only says where to look for each digit.
+fn read_number(tab: BrowserTab, stage: Stage, figure: Figure, layout: Str) -> Text {
+  coat = coat_at(tab, stage, figure)
+  squeeze = min(70.0 / width_of(layout), 1.2)
+  var number = "", left = -width_of(layout) / 2.0
+  for letter in layout.chars {
+    middle = left + width_of("{letter}") / 2.0 - 2.0
+    var dots = ""
+    for y in dot_ys {
+      for x in dot_xs {
+        across = -10.0 + squeeze * (middle + x - numerals.slant * y)
+        down = 6.0 + (squeeze + 1.0) / 2.0 * (15.0 + y)
+        dots.add(if is_ink(color_on(tab, stage, figure, across, down), coat) { "#" } else { "." })
+      }
+    }
+
+    number.add(digit_like(dots))
+    left += width_of("{letter}")
+  }
+
+  number
+}
+
+// Expects a row of sheep to wear these numbers, from left to right.
+fn expect_row(tab: BrowserTab, row: [Figure], first: Int, last: Int) {
+  stage = stage_of(tab)
+  expect List.filled_by(row.size, i => read_number(tab, stage, row[i], "{first + i}"))
+    == List.filled_by(last - first + 1, i => "{first + i}")
+}
+
+fn sharpen(tab: BrowserTab) {
+  tab.resize(1280, 800, pixel_ratio: 2.0)
+  wait(400ms)
+}
+
+test "the first two rows wear 1 to 18" {
+  set_time_limit(120s)
+  tab = open_paused("/")
+  sharpen(tab)
+  rows = rows_in_picture(tab, 9, 36)
+  expect_row(tab, rows[3], 1, 9)
+  expect_row(tab, rows[2], 10, 18)
+
+  // The reader goes by what's painted, and not by what it's told to expect.
+  expect read_number(tab, stage_of(tab), rows[2][3], "18") == "13"
+}
+
+test "the numbers go from two digits to three, and stay in order when the fence moves" {
+  set_time_limit(120s)
+  tab = open_paused("/")
+  stampede_for(tab, 5s)
+  sharpen(tab)
+  rows = rows_in_picture(tab, 9, 106)
+  expect_row(tab, rows[1], 91, 99)
+  expect_row(tab, rows[0], 100, 106)
+  tab.click("Increase the pen's width")
+  wait(1600ms)
+  expect_row(tab, rows_in_picture(tab, 10, 106)[0], 101, 106)
+}
+
+// Each digit has its own picture for each coat.
+test "every digit can be read on red, on gold, on blue and on white" {
+  set_time_limit(240s)
+  (baker, barber, coat) = each((3, 11, "R"), (3, 3, "G"), (11, 3, "B"), (11, 11, "."))
+  tab = open_paused("/?baker={baker}&barber={barber}")
+  sharpen(tab)
+  (stage, rows) = (stage_of(tab), rows_in_picture(tab, 9, 36))
+  for number in 3..=30 by 3 {
+    figure = rows[3 - (number - 1) / 9][(number - 1) % 9]
+    expect coat_at(tab, stage, figure) == coat
+    expect read_number(tab, stage, figure, "{number}") == "{number}"
+  }
+}
+
+test "the last sheep wear 991 to 1000, and those far below still wear their own numbers" {
+  set_time_limit(240s)
+  tab = open_paused("/?pen=2")
+  stampede_for(tab, 71s)
+  tab.click("Awning")
+  wait(1600ms)
+  sharpen(tab)
+  rows = rows_in_picture(tab, 9, 1000)
+  expect_row(tab, rows[0], 1000, 1000)
+  expect_row(tab, rows[1], 991, 999)
+
+  // Each twelve rows down is 108 sheep back, so that sheep is where it was as the heap's top.
+  row_pixels = (rows[1][0].at.y - rows[0][0].at.y) * stage_of(tab).scale
+  for number in [892, 784, 676, 568, 460, 352, 244, 136] {
+    tab.scroll_by(css("canvas"), 0.0, 12.0 * row_pixels)
+    wait(400ms)
+    expect_row(tab, rows_in_picture(tab, 9, number)[0], number, number)
+  }
+}
