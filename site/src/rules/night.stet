@@ -163,10 +163,7 @@ pub fn Night.landed_count(self) -> Int {
     (i < result) == (@heap.sheep[i].jumped_at + leap_ms <= @heap.clock)
   }
 
-  count = @heap.sheep.partition_point(sheep => @heap.clock - sheep.jumped_at >= leap_ms)
-  prove if count > 0 { @heap.sheep[count - 1].jumped_at + leap_ms <= @heap.clock }
-  prove if count < @heap.sheep.size { @heap.sheep[count].jumped_at + leap_ms > @heap.clock }
-  count
+  @heap.sheep.partition_point(sheep => @heap.clock - sheep.jumped_at >= leap_ms)
 }
 
 pub proof fn the_tally_never_falls(earlier: Night, later: Night) {
