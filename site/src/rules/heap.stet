@@ -29,12 +29,20 @@ pub type Heap {
     every earlier in 0..later { @sheep[earlier].jumped_at <= @sheep[later].jumped_at }
   }
   claim @clock >= 0 and every i in 0..@sheep.size { 0 <= @sheep[i].jumped_at <= @clock }
+  claim -scramble_ms <= @scrambled_at <= @clock
 
 pub fn Heap.new(width: Width) -> Heap { Heap { width } }
 
 pub fn Heap.is_full(self) -> Bool { @sheep.size == flock_size }
 
-pub fn Heap.is_settled(self) -> Bool { @clock - @scrambled_at >= scramble_ms }
+// How many more milliseconds the sheep will scramble for, if the fence is left alone.
+pub spec fn Heap.scramble_left(self) -> Int { max(@scrambled_at + scramble_ms - @clock, 0) }
+
+pub fn Heap.is_settled(self) -> Bool {
+  claim result == (@scramble_left() == 0) and @scramble_left() <= scramble_ms
+
+  @clock - @scrambled_at >= scramble_ms
+}
 
 // Whether each sheep of the `earlier` heap is still here, and still jumped when it did.
 pub spec fn Heap.carries_on(self, earlier: Heap) -> Bool {
@@ -60,6 +68,9 @@ pub fn Heap.admit(edit self) {
 pub fn Heap.set_width(edit self, width: Width) {
   claim @width == width and @sheep.size == old @sheep.size
   claim @carries_on(old self) and @clock == old @clock
+
+  // A new width starts a scramble, but a hand that only trembles doesn't.
+  claim if width == old @width { identical(self, old self) } else { not @is_settled() }
 
   if width == @width { return }
   self = Heap {

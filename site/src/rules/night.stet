@@ -101,6 +101,7 @@ pub fn Night.release_fence(edit self) {
 pub fn Night.advance(edit self, ms: u16, pace: Pace?) {
   claim @sign() == old @sign()
   claim @heap.clock == old @heap.clock + ms and @heap.carries_on(old @heap)
+  claim @heap.scramble_left() == max(old @heap.scramble_left() - ms, 0)
 
   // A sheep jumps for each whole one that's due at this pace, and the fraction is carried over.
   spec thousandths_due = old @stride + Int(ms) * (pace?.sheep_a_second else 0)
