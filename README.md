@@ -41,27 +41,51 @@ motion. "Start over" empties the pen and keeps your numbers.
   width neither adds nor loses one.
 - Sheep 1's place is at the bottom left. Each other sheep's is just right of the one before, or at
   the start of the next row when that row is full. No two share a place.
-- Once a scramble's time is up, the heap has every sheep at its place.
+- As time passes, exactly as many sheep jump as the pace calls for, however long the frames are,
+  until the thousandth. None jumps in a pause.
+- Sheep land in the order that they jumped. The tally counts just those that have landed, and
+  neither time nor the fence lowers it. The night is over exactly when all thousand have landed.
+- A drag sets the width to the nearest whole number from 2 to 20. It leaves alone the counts, the
+  line, and when each sheep lands.
+- A new width starts a scramble, and the same width doesn't. If the fence is then left alone, the
+  scramble ends on time, and the heap has every sheep at its place.
 - A sheep in the heap is red if just the baker's count divides its number, blue if just the
-  barber's does, gold if both do, and otherwise white.
-- A keeper has a boast exactly when every column is either all theirs or not theirs at all.
+  barber's does, gold if both do, and otherwise white. One in the line has a keeper's paint only
+  once it has reached their brush.
+- A frame's list of sheep to paint has none twice, and gives each its right coat. It has all those
+  in the air, and each landed one whose spot is in the picture, at that spot.
+- A keeper has a boast exactly when every column is either all theirs or not theirs at all. After
+  each frame, just those keepers have a ribbon flying.
+
+**Where the proofs stop:** they're about values, in calls that don't panic. They begin after the
+browser's clock and pointer have been turned into milliseconds and sheep, and end at the lists of
+sheep and ribbons to paint. They take as given the paces, the length of a leap, where the brushes
+are, and where a place is on the screen. The ranges of the counts, the width and a sheep's number
+are in their types, and are checked at run time wherever the compiler can't see that they hold.
 
 **Only tested:**
 
-- Turning places into points on the screen, and painting them. Page tests read rows of colors back
-  from the canvas, along with a ribbon's color and the ink of two numbers.
-- No sheep teleports when the fence moves, even in the middle of another scramble, and after a
-  nudge each travels in small steps.
+- Turning places into points on the screen, and painting them. Page tests read these from the canvas:
+  - The color of every sheep that's wholly in a risen view, at each width and for each sample, and
+    after a scroll.
+  - The numbers on 56 sheep from 1 to 1000, digit by digit, and every digit on every coat.
+    These are sheep at rest in the heap, on a laptop.
+  - A ribbon's color, but not its words.
+- No sheep teleports on the screen when the fence moves, whether it's in the air, in the heap or in
+  the middle of another scramble. Tests follow each one by the millisecond, for generated moves.
+  - After any nudge of one sheep's width, each travels in small steps. A bigger move is faster.
+  - One that's in the air stays in the picture, and lands in its new place.
 - The view rises with the heap, and stays where it's scrolled to. Unless you've scrolled away, the
   following hold. Tests check them frame by frame, for generated paces, pauses and fence moves on
-  five sizes of laptop and phone.
+  five sizes of laptop and phone. A page test checks that the canvas really has those sizes.
   - The last sheep to land is in the picture and below the waiting line, even in a scramble.
   - Outside a scramble, so are the top two full rows, once that many have landed.
   - Every pace shows as much of the heap as Amble does, to within one row.
   - The view doesn't jump or jerk at a landing, a change of pace or a pause.
-- A ribbon flies for each boast, and falls when it's spoiled.
-- Paint goes on as a sheep passes the brush.
-- The patterns' names, the captions, the tally, the controls, the address and the phone layout.
+- A gloater flies no more than one ribbon, and it falls when it's spoiled.
+- A brush comes down as its paint goes on, and the fence follows the hand that drags it.
+- The patterns' names, the captions, the tally's text, the controls, the address and the phone
+  layout.
 
 The rest of the artwork was checked by eye. A test turns the sound on, but nothing checks what it
 plays.
@@ -70,7 +94,7 @@ plays.
 
 Everything is under site/src.
 
-- rules/ has the arithmetic, the heap and the claims. It knows nothing of the page.
+- rules/ has the arithmetic, the heap and most of the claims. It knows nothing of the page.
 - scene/ works out where everything is in a frame, also with plain functions.
 - paint/ draws that. The canvas uses no fonts: alphabet.stet has each character's brush strokes.
 - The files beside them have the state and the views.
