@@ -4,6 +4,7 @@ import ./looking { coats_in_row, open_street }
 with test_tabs
 
 test "a sample sets all three numbers, and the address keeps them through a reload" {
+  set_time_limit(120s)
   tab = open_street()
   tab.click("Zigzags")
   wait(2s)

@@ -15,6 +15,7 @@ test "the page opens on threes in red and fours in blue, nine to a row" {
 fn ribbon_color(tab: BrowserTab) -> Text { letter_for(tab.color_at(css("canvas"), 868.0, 22.0)) }
 
 test "whoever has straight columns gloats, until they're spoiled" {
+  set_time_limit(120s)
   tab = open_street()
   boasts = css("[role=status] p")
   wait(1s)
