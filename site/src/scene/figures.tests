@@ -68,3 +68,11 @@ test "sheep that are still in the air squash nobody" (sign: Sign, pace: Pace, ms
     }
   }
 }
+
+test "a sheep whose new place is straight above its old one clambers too" {
+  var night = Night(Sign(3, 4, 4), head_start: 8)
+  night.hold_fence(2.0)
+  night.advance(each(100, 1000), none)
+  lying = figures(night, Shot(screens[0], night)).filter(figure => figure.kick is none)
+  expect lying.map(figure => Int(figure.number)).sorted() == [1, 2]
+}
