@@ -1,10 +1,10 @@
 // Poses each sheep that's in view, so that painting has nothing left to decide.
 import math
 import ../rules/counts { Coat }
-import ../rules/heap { Sheep, leap_ms }
+import ../rules/heap { Sheep, leap_ms, middle_of }
 import ../rules/motion { Point, hops, mix, progress, quirk }
 import ../rules/night { Night, gap }
-import ../rules/pen { Number, flock_size }
+import ../rules/pen { Number, flock_size, place_of }
 import ./shot { Shot }
 
 const walker_width = 58.0
@@ -41,6 +41,13 @@ pub fn figures(night: Night, shot: Shot) -> List<Figure> {
       any figure in result { figure.number == sheep.number }
     } else if -shot.row_height < at.y < shot.stage.height + shot.row_height {
       any figure in result { figure.number == sheep.number and identical(figure.at, at) }
+    }
+  }
+
+  // A sheep that's lying down is exactly in its place. Anywhere else, it has to use its legs.
+  claim every figure in result {
+    if figure.kick is none {
+      identical(figure.at, shot.locate(middle_of(place_of(figure.number, night.heap.width))))
     }
   }
 
