@@ -97,7 +97,7 @@ pub fn middle_of(place: Place) -> Point {
 pub fn Heap.spot_of(self, sheep: Sheep) -> Point {
   claim if @is_settled() { identical(result, middle_of(place_of(sheep.number, @width))) }
 
-  if @is_settled() { return middle_of(place_of(sheep.number, @width)) }
+  if not @is_clambering(sheep) { return middle_of(place_of(sheep.number, @width)) }
   footing = @footing_of(sheep)
   Point { ..footing, y: footing.y + 0.4 * @bounce_of(sheep) }
 }
@@ -111,15 +111,15 @@ fn Heap.footing_of(self, sheep: Sheep) -> Point {
   }
 }
 
-// Whether a sheep is still on its way across the heap.
+// Whether a sheep is still on its way to its place, across the heap or up or down it.
 pub fn Heap.is_clambering(self, sheep: Sheep) -> Bool {
-  sheep.stray.x.abs() > 0.1 and @crossing(sheep) < 1.0
+  not @is_settled() and (sheep.stray != Point {} or sheep.last_bounce > 0.0)
 }
 
 // How high a sheep is in its hop over its neighbors, from 0 to 1. A new hop doesn't add to one
 // that was interrupted, or dragging the fence would lift the heap into the line.
 pub fn Heap.bounce_of(self, sheep: Sheep) -> F64 {
-  distance = sheep.stray.x.abs()
+  distance = max(sheep.stray.x.abs(), min(sheep.stray.y.abs(), 1.0))
   hop = hops(@crossing(sheep), count: min(distance.ceil() + 1.0, 4.0)) * min(distance, 1.0)
   max(hop, sheep.last_bounce * (1.0 - progress(@clock - @scrambled_at, drop_ms)))
 }

@@ -28,6 +28,10 @@ spec fn times_drawn(drawn: [Figure], number: Int) -> Int {
   drawn.count(figure => figure.number == number)
 }
 
+spec fn is_in_place(figure: Figure, night: Night, shot: Shot) -> Bool {
+  identical(figure.at, shot.locate(middle_of(place_of(figure.number, night.heap.width))))
+}
+
 // Every sheep in view, from the back to the front.
 pub fn figures(night: Night, shot: Shot) -> List<Figure> {
   claim every number: Int { times_drawn(result, number) <= 1 }
@@ -46,9 +50,7 @@ pub fn figures(night: Night, shot: Shot) -> List<Figure> {
 
   // A sheep that's lying down is exactly in its place. Anywhere else, it has to use its legs.
   claim every figure in result {
-    if figure.kick is none {
-      identical(figure.at, shot.locate(middle_of(place_of(figure.number, night.heap.width))))
-    }
+    if figure.kick is none { is_in_place(figure, night, shot) }
   }
 
   var lying = List<Figure>(), moving = walkers(night, shot)
@@ -58,6 +60,11 @@ pub fn figures(night: Night, shot: Shot) -> List<Figure> {
     invariant every number: Int {
       times_drawn(lying, number) + times_drawn(moving, number) <= if number > i { 1 } else { 0 }
     }
+
+    invariant every figure in lying { figure.coat == night.coat_of(figure.number) }
+    invariant every figure in moving { figure.coat == night.coat_of(figure.number) }
+    invariant every figure in moving { figure.kick is not none }
+    invariant every figure in lying { is_in_place(figure, night, shot) }
 
     at = shot.locate(night.heap.spot_of(sheep))
     age = night.heap.clock - sheep.jumped_at
@@ -75,6 +82,7 @@ pub fn figures(night: Night, shot: Shot) -> List<Figure> {
 // The sheep that are still in the line.
 fn walkers(night: Night, shot: Shot) -> List<Figure> {
   claim every i in 0..result.size { result[i].number == night.heap.sheep.size + 1 + i }
+  claim every figure in result { figure.kick is not none }
   claim every figure in result { figure.coat == night.coat_of(figure.number) }
   claim every number: Int {
     times_drawn(result, number) <= if number > night.heap.sheep.size { 1 } else { 0 }
