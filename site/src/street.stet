@@ -4,6 +4,7 @@ import icons { Icon }
 import extra/gestures
 import ./handle { FenceHandle }
 import ./paint/picture { paint_picture }
+import ./paint/stamps { forget_stamps }
 import ./rules/counts { Keeper }
 import ./scene/boasts { boast_of }
 import ./state
@@ -14,6 +15,10 @@ const longest_frame_ms = 250
 fn animate(canvas: HTMLCanvasElement) {
   measure(canvas)
   ResizeObserver(_ => measure(canvas)).observe(canvas)
+
+  // When the browser's graphics are reset, it wipes the stamps' canvases along with this one.
+  canvas.on_contextrestored(_ => forget_stamps())
+
   var last_frame = (await Window.next_frame()).round()
   loop {
     paint_picture(canvas, state.night, state.shot, state.ribbons)

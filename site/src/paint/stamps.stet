@@ -12,10 +12,12 @@ pub fn centered(width: F64, height: F64) -> Bounds {
 var pictures = Map<Text, HTMLCanvasElement>()
 var painted_density = 0.0
 
+pub fn forget_stamps() { @pictures = Map() }
+
 // Draws the picture called `name`, which has to say everything that `paint` depends on.
 pub fn stamp(brush: Brush, name: Str, bounds: Bounds, paint: fn(Brush)) {
   if brush.density != @painted_density {
-    @pictures = Map()
+    forget_stamps()
     @painted_density = brush.density
   }
 
