@@ -70,3 +70,12 @@ test "an interrupted touch puts the fence back too" {
   expect width_shown(tab) == "9"
   expect tab.bounding_box(fence).x == start
 }
+
+test "moving the fence on a tablet doesn't resize the picture" {
+  tab = open_street()
+  tab.resize(768, 1024)
+  before = tab.bounding_box(css("canvas"))
+  pull_to(tab, 12.0)
+  expect width_shown(tab) == "12"
+  expect tab.bounding_box(css("canvas")) == before
+}
