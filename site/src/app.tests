@@ -1,5 +1,5 @@
-import test_tabs { BrowserTab, css, open_blank_tab, wait }
-import ./looking { coats_in_row, letter_for, open_street, stage_of }
+import test_tabs { BoundingBox, BrowserTab, css, open_blank_tab, wait }
+import ./looking { coats_in_row, letter_for, open_paused, open_street, stage_of }
 import ./scene/watching { Screen }
 
 with test_tabs
@@ -54,6 +54,26 @@ test "the canvas has the sizes that the frame-by-frame tests assume, even with t
     tab.resize(screen.window.0, screen.window.1)
     box = tab.bounding_box(css("canvas"))
     expect (screen, box.width.round(), box.height.round()) == (screen, screen.across, screen.down)
+  }
+}
+
+// The canvas in windows from a phone's width to a laptop's, including each layout's narrowest.
+fn canvases_for(address: Str) -> List<BoundingBox> {
+  tab = open_paused(address)
+  canvases = List.filled_by(66, i => {
+    tab.resize(321 + 16 * i, 800)
+    tab.bounding_box(css("canvas"))
+  })
+
+  tab.close()
+  canvases
+}
+
+test "in a window of any width, the picture's size doesn't depend on the three numbers" {
+  set_time_limit(240s)
+  with_short_captions = canvases_for("/?baker=2&barber=2&pen=3")
+  for address in ["/?baker=10&barber=10&pen=19", "/?baker=11&barber=12&pen=12"] {
+    for i, canvas in canvases_for(address) { expect canvas == with_short_captions[i] }
   }
 }
 
