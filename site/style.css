@@ -96,15 +96,24 @@ h1 span { display: block; font-size: 1.4em; color: var(--gold); }
   border: 1px solid color-mix(in srgb, var(--paint) 65%, var(--board));
   border-radius: 2rem;
   background: color-mix(in srgb, var(--paint) 17%, var(--board));
+  font-size: 1.05rem;
   text-align: center;
 }
 
 .dial.baker { --paint: #dd3b36; --tint: #ff9485; --on-paint: white; }
 .dial.barber { --paint: #2f6fdc; --tint: #93bdff; --on-paint: white; }
 .dial.pen { --paint: var(--gold); --tint: var(--gold); --on-paint: var(--board); }
-.dial p { font-size: 1.05rem; line-height: 1.2; }
+.dial p { line-height: 1.2; }
 .dial b { font-size: 1.45em; font-style: italic; color: var(--tint); }
 .dial small { display: block; font-size: 0.85rem; line-height: 1.2; color: var(--faint); }
+
+/* Words that may wrap always have room to, or the picture would jump as the numbers change. */
+.dial > div { container-type: inline-size; }
+
+@container (width < 14em) {
+  .dial p { min-height: 2.5lh; align-content: end; }
+  .dial small { min-height: 2.1lh; }
+}
 
 .dial button {
   width: 2.5rem;
@@ -148,8 +157,7 @@ h1 span { display: block; font-size: 1.4em; color: var(--gold); }
   .dials { grid-template-columns: repeat(3, 1fr); gap: 0.35rem; }
   h1 { grid-column: 1 / -1; margin: 0 0 0.1rem; font-size: 1.15rem; }
   h1 span { display: inline; font-size: 1em; }
-  .dial { gap: 0; padding: 0.15rem 0.3rem; }
-  .dial p { font-size: 0.9rem; }
+  .dial { gap: 0; padding: 0.15rem 0.3rem; font-size: 0.9rem; }
   .dial small { font-size: 0.78rem; }
   .tools { justify-content: center; gap: 0.4rem 1rem; }
   .pause { min-width: 0; }
@@ -171,4 +179,5 @@ h1 span { display: block; font-size: 1.4em; color: var(--gold); }
 @media (height < 32rem) and (orientation: landscape) {
   main { grid-template: minmax(0, 1fr) / minmax(0, 1fr) 18rem; }
   .board { align-content: safe center; overflow-y: auto; border-top: 0; border-left: 4px double #b98c2c; }
+  .dial > div { container-type: normal; }
 }
