@@ -89,3 +89,10 @@ test "a stampede in a low window shows the awning, before and after a visit to s
   wait(200ms)
   expect shows_the_awning(tab) and not shows_the_first_rows(tab)
 }
+
+test "the wheel scrolls the heap while the pointer is still on the fence" {
+  tab = open_tall_heap()
+  tab.scroll_by("The pen's fence", 0.0, 5000.0)
+  wait(200ms)
+  expect shows_the_first_rows(tab)
+}
