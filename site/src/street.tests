@@ -96,3 +96,25 @@ test "the wheel scrolls the heap while the pointer is still on the fence" {
   wait(200ms)
   expect shows_the_first_rows(tab)
 }
+
+// How many pixels the picture moves up by. The top of the fence goes with it.
+fn pixels_scrolled(tab: BrowserTab, scroll: fn()) -> F64 {
+  before = tab.bounding_box("The pen's fence").y
+  scroll()
+  before - tab.bounding_box("The pen's fence").y
+}
+
+test "the wheel scrolls just as far over everything that's in the picture" {
+  set_time_limit(120s)
+  tab = open_tall_heap()
+  tab.click("Pause")
+  wait(2s)
+  tab.scroll_by(css("canvas"), 0.0, 10.0)
+  parts = ":not(.sr-only)"
+  part_count = tab.count(css(".street > {parts}"))
+  expect part_count >= 3
+  for i in 1..=part_count {
+    part = css(".street > :nth-child({i} of {parts})")
+    expect pixels_scrolled(tab, () => tab.scroll_by(part, 0.0, 30.0)) == 30.0
+  }
+}
