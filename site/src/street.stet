@@ -47,12 +47,11 @@ fn scroll_by_key(event: KeyEvent) {
 pub view Street() {
   var pointers = gestures.Pointers()
 
-  <div class="street">
+  <div class="street" on.wheel={scroll_by_wheel(event)}>
     <canvas
       role="img"
       aria-label="A heap of numbered sheep"
       tabindex="0"
-      on.wheel={scroll_by_wheel(event)}
       on.keydown={scroll_by_key(event)}
       on.pointerdown={if event.button == 0 { @pointers.press(event) }}
       on.pointermove={if @pointers.move(event) is some(motion) { state.scroll_up(motion.dy) }}
