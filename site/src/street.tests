@@ -118,3 +118,10 @@ test "the wheel scrolls just as far over everything that's in the picture" {
     expect pixels_scrolled(tab, () => tab.scroll_by(part, 0.0, 30.0)) == 30.0
   }
 }
+
+test "in a small window, an arrow key scrolls by a tenth of the picture" {
+  tab = open_tall_heap()
+  tab.resize(375, 600)
+  wait(200ms)
+  expect pixels_scrolled(tab, () => tab.press_in(css("canvas"), "down")).is_near(33.2, 1.0)
+}
