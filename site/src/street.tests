@@ -1,5 +1,6 @@
 import test_tabs { BrowserTab, css, wait }
 import ./looking { coats_in_row, letter_for, open_street, stage_of }
+import ./scene/watching { Screen }
 
 with test_tabs
 
@@ -124,4 +125,21 @@ test "in a small window, an arrow key scrolls by a tenth of the picture" {
   tab.resize(375, 600)
   wait(200ms)
   expect pixels_scrolled(tab, () => tab.press_in(css("canvas"), "down")).is_near(33.2, 1.0)
+}
+
+test "at any scale, a key, the wheel and a finger each scroll as far as they should" {
+  set_time_limit(240s)
+  tab = open_tall_heap()
+  canvas = css("canvas")
+  for (across, down) in Screen.all.map(screen => screen.window) + [(2200, 1200)] {
+    tab.resize(across, down)
+    wait(200ms)
+    tenth = tab.bounding_box(canvas).height / 10.0
+    expect pixels_scrolled(tab, () => tab.press_in(canvas, "down")).is_near(tenth, 1.0)
+    expect pixels_scrolled(tab, () => tab.scroll_by(canvas, 0.0, -20.0)) == -20.0
+    tab.finger_down(canvas, 30.0, 200.0)
+    expect pixels_scrolled(tab, () => tab.finger_move(canvas, 30.0, 160.0)) == 40.0
+    tab.finger_up()
+    tab.click("Back to the top")
+  }
 }
