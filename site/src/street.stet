@@ -39,7 +39,8 @@ fn scroll_by_wheel(event: PointerEvent) {
 }
 
 fn scroll_by_key(event: KeyEvent) {
-  motion = gestures.key(event, state.stage.width, state.stage.height) else return
+  stage = state.stage
+  motion = gestures.key(event, stage.width * stage.scale, stage.height * stage.scale) else return
   event.prevent_default()
   state.scroll_up(motion.dy)
 }
