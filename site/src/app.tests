@@ -77,6 +77,14 @@ test "in a window of any width, the picture's size doesn't depend on the three n
   }
 }
 
+test "a browser that's zoomed to 400% still shows the pattern" {
+  tab = open_paused("/")
+  tab.resize(320, 256, pixel_ratio: 4.0)
+  wait(400ms)
+  expect tab.bounding_box(css("canvas")).width >= 190.0
+  expect coats_in_row(tab, 1, 9) == "..G..RB.R"
+}
+
 test "both fall asleep at the thousandth sheep, and starting over wakes them" {
   set_time_limit(120s)
   tab = open_street("/?pen=2")
