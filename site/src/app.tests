@@ -85,6 +85,19 @@ test "a browser that's zoomed to 400% still shows the pattern" {
   expect coats_in_row(tab, 1, 9) == "..G..RB.R"
 }
 
+test "in a small window of any shape, the board leaves the picture two fifths of each side" {
+  set_time_limit(240s)
+  tab = open_paused("/")
+  for across in 320..=720 by 80 {
+    for down in 220..=620 by 80 {
+      tab.resize(across, down)
+      canvas = tab.bounding_box(css("canvas"))
+      expect canvas.width >= 0.4 * F64(across) and canvas.height >= 0.4 * F64(down)
+      expect not tab.overflows_horizontally(css("html"))
+    }
+  }
+}
+
 test "both fall asleep at the thousandth sheep, and starting over wakes them" {
   set_time_limit(120s)
   tab = open_street("/?pen=2")
