@@ -176,7 +176,7 @@ h1 span { display: block; font-size: 1.4em; color: var(--gold); }
 }
 
 /* A phone on its side has no height to spare, so the board goes beside the picture. */
-@media (height < 32rem) and (orientation: landscape) {
+@media (height < 32rem) and (width >= 30rem) and (orientation: landscape) {
   main { grid-template: minmax(0, 1fr) / minmax(0, 1fr) 18rem; }
   .board { align-content: safe center; overflow-y: auto; border-top: 0; border-left: 4px double #b98c2c; }
   .dial > div { container-type: normal; }
