@@ -50,6 +50,11 @@ pub fn advance_ribbons(edit ribbons: List<Ribbon>, sign: Sign, ms: Int) {
       == any ribbon in ribbons { ribbon.boast.keeper == keeper and ribbon.fallen_ms is none }
   }
 
+  // It has the boast for these numbers, and not one that's left over from others.
+  claim every ribbon in ribbons {
+    if ribbon.fallen_ms is none { boast_of(sign, ribbon.boast.keeper) == ribbon.boast }
+  }
+
   for edit ribbon in ribbons {
     if ribbon.fallen_ms is none and boast_of(sign, ribbon.boast.keeper) == ribbon.boast {
       ribbon.flown_ms += ms
