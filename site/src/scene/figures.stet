@@ -36,6 +36,9 @@ spec fn is_in_place(figure: Figure, night: Night, shot: Shot) -> Bool {
 pub fn figures(night: Night, shot: Shot) -> List<Figure> {
   claim every number: Int { times_drawn(result, number) <= 1 }
   claim every figure in result { figure.coat == night.coat_of(figure.number) }
+  claim every walker in walkers(night, shot) {
+    any figure in result { identical(figure, walker) }
+  }
 
   // A sheep in the air is always drawn. A landed one is drawn at its spot, if that's in the
   // picture.
@@ -51,6 +54,11 @@ pub fn figures(night: Night, shot: Shot) -> List<Figure> {
   // A sheep that's lying down is exactly in its place. Anywhere else, it has to use its legs.
   claim every figure in result {
     if figure.kick is none { is_in_place(figure, night, shot) }
+  }
+
+  // Once the heap has settled, each sheep that has landed lies down.
+  claim every figure in result {
+    if night.heap.is_settled() and figure.number <= night.landed_count() { figure.kick is none }
   }
 
   var lying = List<Figure>(), moving = walkers(night, shot)
@@ -86,6 +94,14 @@ fn walkers(night: Night, shot: Shot) -> List<Figure> {
   claim every figure in result { figure.coat == night.coat_of(figure.number) }
   claim every number: Int {
     times_drawn(result, number) <= if number > night.heap.sheep.size { 1 } else { 0 }
+  }
+
+  // The line goes back to the last of the flock, or else to the edge of the picture.
+  spec next = night.heap.sheep.size + result.size + 1
+  claim every number: Number {
+    if number == next {
+      shot.stage.line_x(night.distance_to_jump(number)) < -walker_width
+    }
   }
 
   var line = List<Figure>()
