@@ -8,8 +8,21 @@ It's a web page on a 2D canvas, written in Stet. Stet's pages are experimental, 
 only been tried in Chromium.
 
     stet run --watch    # serves the page, and needs Node 22.15 or later
-    stet test           # the page tests need Chromium
+    stet test --scripts # the page tests need Chromium, and the script needs Python too
     stet prove
+
+## Questions for the owner
+
+1. **Should a boast wait until there's a column to see?** It goes by the three numbers alone, so
+   after "Start over" the baker gloats over an empty pen. It could wait until one of a keeper's
+   sheep has landed on another, which takes up to half a minute at Amble.
+2. **Does a straight column with gaps earn a boast?** Every 8th sheep in a pen of 4 is in one
+   column, and nobody gloats. Allowing it would add a boast to 12 pairs of count and width.
+3. **May a keeper gloat when all their sheep are gold?** With counts of 3 and 6 in a pen of 12, the
+   barber does, though no sheep is blue. Gold could count for neither of them.
+4. **Should a big move of the fence take longer?** Every scramble lasts 1.3 seconds. From 20 to 2
+   with a full heap, a sheep covers up to 100 pixels in a frame, which is more of a tumble than a
+   clamber. A slower one would keep a visitor waiting for the new pattern.
 
 ## How to use it
 
@@ -18,7 +31,8 @@ only been tried in Chromium.
   Escape undoes a drag.
 - **Scroll or drag the picture** to visit the squashed.
 - Try a sample pattern, change the pace, or turn on the sound to hear one count against the other.
-- The address holds the three numbers, so a link shares your pattern.
+- The address holds the three numbers, once they've been left alone for 0.4 seconds. So a link
+  shares your pattern and a reload keeps it, though the count begins again.
 
 The page opens with four rows already in the pen, and opens paused if your device asks for less
 motion. "Start over" empties the pen and keeps your numbers.
@@ -41,21 +55,26 @@ motion. "Start over" empties the pen and keeps your numbers.
   width neither adds nor loses one.
 - Sheep 1's place is at the bottom left. Each other sheep's is just right of the one before, or at
   the start of the next row when that row is full. No two share a place.
-- As time passes, exactly as many sheep jump as the pace calls for, however long the frames are,
-  until the thousandth. None jumps in a pause.
+- As time passes, exactly as many sheep jump as the pace calls for, until the thousandth. None jumps
+  in a pause. The page counts a frame as a quarter of a second at most, so the line waits in a hidden
+  tab, and slows down below four frames a second.
 - Sheep land in the order that they jumped. The tally counts just those that have landed, and
   neither time nor the fence lowers it. The night is over exactly when all thousand have landed.
 - A drag sets the width to the nearest whole number from 2 to 20. It leaves alone the counts, the
   line, and when each sheep lands.
 - A new width starts a scramble, and the same width doesn't. If the fence is then left alone, the
   scramble ends on time, and the heap has every sheep at its place.
+- A sheep is only posed lying down when it's exactly in its place, and anywhere else its legs are
+  out. Once the heap has settled, all those that have landed lie down.
 - A sheep in the heap is red if just the baker's count divides its number, blue if just the
   barber's does, gold if both do, and otherwise white. One in the line has a keeper's paint only
   once it has reached their brush.
-- A frame's list of sheep to paint has none twice, and gives each its right coat. It has all those
-  in the air, and each landed one whose spot is in the picture, at that spot.
-- A keeper has a boast exactly when every column is either all theirs or not theirs at all. After
-  each frame, just those keepers have a ribbon flying.
+- A frame's list of sheep to paint has none twice, and gives each its right coat. It has the line
+  as far back as the picture's edge, all those in the air, and each landed one whose spot is in the
+  picture, at that spot.
+- A keeper has a boast exactly when every column of the whole flock, landed or not, is either all
+  theirs or not theirs at all. After each frame, just those keepers have a ribbon flying, and it has
+  the boast for the current numbers.
 
 **Where the proofs stop:** they're about values, in calls that don't panic. They begin after the
 browser's clock and pointer have been turned into milliseconds and sheep, and end at the lists of
@@ -82,6 +101,12 @@ are in their types, and are checked at run time wherever the compiler can't see 
   - Outside a scramble, so are the top two full rows, once that many have landed.
   - Every pace shows as much of the heap as Amble does, to within one row.
   - The view doesn't jump or jerk at a landing, a change of pace or a pause.
+- A key, the wheel and a finger each scroll by the right distance at six scales, and the wheel works
+  over everything in the picture.
+- The picture keeps its size as the captions change, in windows from 321 to 1361 pixels wide. That's
+  with the fonts of the machine that runs the tests, and a much wider font could still make it jump.
+- In a small or zoomed window, the picture keeps two fifths of each side.
+- The picture comes back after the browser's graphics are reset (site/test/graphics_reset.py).
 - A gloater flies no more than one ribbon, and it falls when it's spoiled.
 - A brush comes down as its paint goes on, and the fence follows the hand that drags it.
 - The patterns' names, the captions, the tally's text, the controls, the address and the phone
@@ -92,7 +117,7 @@ plays.
 
 ## The code
 
-Everything is under site/src.
+The page is under site/src.
 
 - rules/ has the arithmetic, the heap and most of the claims. It knows nothing of the page.
 - scene/ works out where everything is in a frame, also with plain functions.
