@@ -92,3 +92,9 @@ pub fn stampede_for(tab: BrowserTab, time: Duration) {
   tab.resize(1280, 800)
   wait(400ms)
 }
+
+// Doubles the pixels, so that a stroke of the brush is wide enough to find.
+pub fn sharpen(tab: BrowserTab) {
+  tab.resize(1280, 800, pixel_ratio: 2.0)
+  wait(400ms)
+}

@@ -1,6 +1,6 @@
 // Reads the sheep's numbers back from the canvas, a digit at a time.
 import test_tabs { BrowserTab, css, wait }
-import ../looking { coat_at, color_on, open_paused, rows_in_picture, stage_of, stampede_for }
+import ../looking { coat_at, color_on, open_paused, rows_in_picture, sharpen, stage_of, stampede_for }
 import ../scene/stage { Stage }
 
 with test_tabs
@@ -80,11 +80,6 @@ fn expect_row(tab: BrowserTab, row: [Figure], first: Int, last: Int) {
   stage = stage_of(tab)
   expect List.filled_by(row.size, i => read_number(tab, stage, row[i], "{first + i}"))
     == List.filled_by(last - first + 1, i => "{first + i}")
-}
-
-fn sharpen(tab: BrowserTab) {
-  tab.resize(1280, 800, pixel_ratio: 2.0)
-  wait(400ms)
 }
 
 test "the first two rows wear 1 to 18" {
