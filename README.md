@@ -89,6 +89,8 @@ are in their types, and are checked at run time wherever the compiler can't see 
     after a scroll.
   - The numbers on 56 sheep from 1 to 1000, digit by digit, and every digit on every coat.
     These are sheep at rest in the heap, on a laptop.
+  - The numbers on sheep that are walking, leaping and clambering: all those that nothing covers, in
+    each frame of one scramble.
   - A ribbon's color, and the words of all twelve boasts, one after another in a single visit.
 - No sheep teleports on the screen when the fence moves, whether it's in the air, in the heap or in
   the middle of another scramble. Tests follow each one by the millisecond, for generated moves.

@@ -45,7 +45,9 @@ pub fn rows_in_picture(tab: BrowserTab, width: Width, count: Int) -> List<List<F
   for figure in figures(night, shot).sorted_by(it => (it.at.y, it.at.x)) {
     if not (shot.lane_y < figure.at.y < shot.stage.height - shot.row_height / 2.0) { continue }
     if rows.is_empty() or rows[rows.size - 1][0].at.y != figure.at.y { rows.push([]) }
-    rows[rows.size - 1].push(figure)
+
+    // There's no telling here where a sheep is in its breath, so this takes the middle.
+    rows[rows.size - 1].push(Figure { ..figure, squash: 0.0 })
   }
 
   rows
@@ -54,8 +56,9 @@ pub fn rows_in_picture(tab: BrowserTab, width: Width, count: Int) -> List<List<F
 // The color at a point of a sheep, in hundredths of its width from its middle.
 pub fn color_on(tab: BrowserTab, stage: Stage, figure: Figure, x: F64, y: F64) -> TestColor {
   (cosine, sine, unit) = (figure.tilt.cos(), figure.tilt.sin(), figure.width / 100.0)
-  across = figure.at.x + (x * cosine - y * sine) * unit
-  down = figure.at.y + (x * sine + y * cosine) * unit
+  (along, under) = (x * (1.0 + figure.squash), y * (1.0 - figure.squash))
+  across = figure.at.x + (along * cosine - under * sine) * unit
+  down = figure.at.y + (along * sine + under * cosine) * unit
   tab.color_at(css("canvas"), across * stage.scale, down * stage.scale)
 }
 

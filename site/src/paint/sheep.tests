@@ -1,6 +1,13 @@
 // Reads the sheep's numbers back from the canvas, a digit at a time.
 import test_tabs { BrowserTab, css, wait }
-import ../looking { coat_at, color_on, open_paused, rows_in_picture, sharpen, stage_of, stampede_for }
+import ../looking {
+  coat_at, color_on, open_paused, rows_in_picture, sharpen, stage_of, stampede_for,
+}
+import ../rules/counts { Keeper }
+import ../rules/night { Night, Pace }
+import ../rules/pattern { Sign }
+import ../scene/figures { figures }
+import ../scene/shot { Shot }
 import ../scene/stage { Stage }
 
 with test_tabs
@@ -139,4 +146,90 @@ test "the last sheep wear 991 to 1000, and those far below still wear their own 
     wait(400ms)
     expect_row(tab, rows_in_picture(tab, 9, number)[0], number, number)
   }
+}
+
+// A page, and a night that's kept in step with it. The night says where to look for a moving sheep.
+data Chase { tab: BrowserTab, night: Night }
+
+fn Chase.new() -> Chase {
+  var chase = Chase { tab: open_paused("/"), night: Night(Sign(3, 4, 9), head_start: 36) }
+  sharpen(chase.tab)
+  chase.night.advance(800, none)
+  chase
+}
+
+fn Chase.run_frames(edit self, count: Int, pace: Pace?) {
+  for _ in 0..count {
+    wait(200ms)
+    @night.advance(200, pace)
+  }
+}
+
+fn Chase.widen_the_pen(edit self) {
+  @tab.click("Increase the pen's width")
+  @night.set_sign(Sign { ..@night.sign(), width: @night.heap.width + 1 })
+}
+
+fn Chase.in_view(self) -> List<Figure> { figures(@night, Shot(stage_of(@tab), @night)) }
+
+type Gait = walking | leaping | clambering | lying
+
+fn Chase.gait_of(self, figure: Figure) -> Gait {
+  if figure.number > @night.heap.sheep.size { return :walking }
+  if figure.number > @night.landed_count() { return :leaping }
+  if figure.kick is none { :lying } else { :clambering }
+}
+
+// What a sheep is doing, and the number that's painted on it.
+fn Chase.look_at(self, number: Int) -> (Gait, Text) {
+  figure = @in_view().first_where(it => it.number == number) else panic("that sheep isn't in view")
+  (@gait_of(figure), read_number(@tab, stage_of(@tab), figure, "{number}"))
+}
+
+test "sheep 38 wears 38 in the line, in the air, in its place and as it clambers" {
+  set_time_limit(120s)
+  var chase = Chase()
+  chase.tab.click("Amble")
+  chase.run_frames(7, :amble)
+  expect chase.look_at(38) == (:walking, "38")
+  chase.run_frames(5, :amble)
+  expect chase.look_at(38) == (:leaping, "38")
+  chase.run_frames(5, :amble)
+  expect chase.look_at(38) == (:lying, "38")
+  chase.widen_the_pen()
+  chase.run_frames(5, :amble)
+  expect chase.look_at(38) == (:clambering, "38")
+}
+
+// Whether a sheep's number is in the picture, and out of reach of the brushes and of those in
+// front.
+fn is_in_the_open(stage: Stage, figure: Figure, in_front: [Figure]) -> Bool {
+  min(figure.at.x, figure.at.y) > figure.width / 2.0
+    and Keeper.all.all(keeper => not (-50.0 < figure.at.x - stage.shop_x(keeper) < 70.0))
+    and in_front.all(other => {
+      (other.at.x - figure.at.x).abs() > 0.48 * (other.width + figure.width)
+        or (other.at.y - figure.at.y).abs() > 0.38 * (other.width + figure.width)
+    })
+}
+
+test "in each frame of a scramble, every moving sheep that's in the open wears its own number" {
+  set_time_limit(240s)
+  var chase = Chase(), seen = Set<(Gait, Int)>()
+  stage = stage_of(chase.tab)
+  chase.tab.click("Trot")
+  chase.run_frames(20, :trot)
+  chase.widen_the_pen()
+  for _ in 0..7 {
+    chase.run_frames(1, :trot)
+    in_view = chase.in_view()
+    for i, figure in in_view {
+      if figure.kick is none or not is_in_the_open(stage, figure, in_view[i + 1..]) { continue }
+      (gait, painted) = chase.look_at(figure.number)
+      expect (gait, painted) == (gait, "{figure.number}")
+      seen.add((gait, figure.number))
+    }
+  }
+
+  // So that the test can't pass by finding them all hidden, it needs five sheep of each kind.
+  for gait in [Gait.walking, :leaping, :clambering] { expect seen.count(it => it.0 == gait) >= 5 }
 }
