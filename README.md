@@ -111,11 +111,12 @@ are in their types, and are checked at run time wherever the compiler can't see 
 - The picture comes back after the browser's graphics are reset (site/test/graphics_reset.py).
 - A gloater flies no more than one ribbon, and it falls when it's spoiled.
 - A brush comes down as its paint goes on, and the fence follows the hand that drags it.
+- A landing plays the notes of that sheep's coat. Tests hear the pitches that the page asks for.
 - The patterns' names, the captions, the tally's text, the controls, the address and the phone
   layout.
 
-The rest of the artwork was checked by eye. A test turns the sound on, but nothing checks what it
-plays.
+The rest of the artwork was checked by eye. A test runs the code that turns a pitch into a tone,
+but nothing listens to the tone itself.
 
 ## The code
 

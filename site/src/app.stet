@@ -1,5 +1,8 @@
+import ./chimes { BrowserSpeaker, Speaker }
 import ./controls { Controls }
 import ./street { Street }
+
+with Speaker = BrowserSpeaker {}
 
 view Page() {
   <main class="dark">

@@ -25,21 +25,30 @@ task ring_for_landings {
   run while @is_on and state.landed_count > 0
   restart on state.landed_count
 
-  context = @audio else return
   for (frequency, loudness) in notes_of(state.sign.counts.coat_of(state.landed_count)) {
-    pluck(context, frequency, loudness)
+    Speaker.pluck(frequency, loudness)
   }
 }
 
-fn pluck(context: AudioContext, frequency: F64, loudness: F64) {
-  now = context.current_time
-  tone = OscillatorNode(context, frequency: frequency, type: :triangle)
-  volume = GainNode(context)
-  volume.gain.set_value_at_time(0.0, now)
-  volume.gain.linear_ramp_to_value_at_time(loudness, now + 0.008)
-  volume.gain.exponential_ramp_to_value_at_time(0.0005, now + 0.8)
-  tone.connect(volume)
-  volume.connect(context.destination)
-  tone.start(now)
-  tone.stop(now + 0.8)
+// This is a port so that a test can hear what the page plays.
+pub port Speaker {
+  pluck(frequency: F64, loudness: F64)
+}
+
+pub data BrowserSpeaker {}
+
+pub BrowserSpeaker is Speaker {
+  fn pluck(self, frequency: F64, loudness: F64) {
+    context = chimes.audio else return
+    now = context.current_time
+    tone = OscillatorNode(context, frequency: frequency, type: :triangle)
+    volume = GainNode(context)
+    volume.gain.set_value_at_time(0.0, now)
+    volume.gain.linear_ramp_to_value_at_time(loudness, now + 0.008)
+    volume.gain.exponential_ramp_to_value_at_time(0.0005, now + 0.8)
+    tone.connect(volume)
+    volume.connect(context.destination)
+    tone.start(now)
+    tone.stop(now + 0.8)
+  }
 }

@@ -1,5 +1,5 @@
 // Reads the picture back from the canvas's pixels.
-import test_tabs { BrowserTab, TestColor, css, open_blank_tab, wait }
+import test_tabs { BrowserTab, TestColor, becomes_true, css, open_blank_tab, wait }
 import ./rules/night { Night }
 import ./rules/pattern { Sign }
 import ./rules/pen { Width }
@@ -100,4 +100,9 @@ pub fn stampede_for(tab: BrowserTab, time: Duration) {
 pub fn sharpen(tab: BrowserTab) {
   tab.resize(1280, 800, pixel_ratio: 2.0)
   wait(400ms)
+}
+
+// Stops in the first frame that shows this tally.
+pub fn wait_for_tally(tab: BrowserTab, count: Int) {
+  expect becomes_true(1m, () => tab.texts(css(".tally")) == ["{count} of 1000 sheep"])
 }
