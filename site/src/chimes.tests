@@ -29,3 +29,12 @@ test "sheep 8 to 12 land to blue's note, red's, white's, white's and gold's chor
   expect List.filled_by(5, i => heard_during(() => wait_for_tally(tab, 8 + i)))
     == [blue_note, red_note, white_note, white_note, gold_chord]
 }
+
+test "sheep that land in the same frame each play their notes" {
+  tab = open_street()
+  tab.click("Sound")
+  tab.click("Stampede")
+  tab.click("Start over")
+  expect heard_during(() => wait_for_tally(tab, 5))
+    == white_note + white_note + red_note + blue_note + white_note
+}

@@ -1,5 +1,5 @@
 // Reads the picture back from the canvas's pixels.
-import test_tabs { BrowserTab, TestColor, becomes_true, css, open_blank_tab, wait }
+import test_tabs { BrowserTab, TestColor, css, open_blank_tab, wait }
 import ./rules/night { Night }
 import ./rules/pattern { Sign }
 import ./rules/pen { Width }
@@ -102,7 +102,12 @@ pub fn sharpen(tab: BrowserTab) {
   wait(400ms)
 }
 
-// Stops in the first frame that shows this tally.
+pub fn tally_of(tab: BrowserTab) -> Int {
+  tab.texts(css(".tally"))[0].cut(' ').0.to_int() else panic("the night is over")
+}
+
+// Looks five times a second, and stops as soon as it sees this tally.
 pub fn wait_for_tally(tab: BrowserTab, count: Int) {
-  expect becomes_true(1m, () => tab.texts(css(".tally")) == ["{count} of 1000 sheep"])
+  while tally_of(tab) < count { wait(200ms) }
+  expect tally_of(tab) == count
 }
