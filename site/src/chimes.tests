@@ -1,6 +1,6 @@
 // Listens to the notes that the page plays.
 import test_tabs { BrowserTab, css, wait }
-import ./looking { open_street, wait_for_tally }
+import ./looking { open_street, tally_of, wait_for_tally }
 
 type SilentSpeaker {}
 
@@ -37,4 +37,25 @@ test "sheep that land in the same frame each play their notes" {
   tab.click("Start over")
   expect heard_during(() => wait_for_tally(tab, 5))
     == white_note + white_note + red_note + blue_note + white_note
+}
+
+test "at any pace and frame rate, the page plays each landing's coat once, while the sound is on" {
+  set_time_limit(240s)
+  (pace, frames_a_second) = (each("Amble", "Trot", "Stampede"), each(2, 5, 20))
+  tab = open_street("/?baker=2&barber=3")
+  tab.resize(375, 600)
+  tab.set_frame_rate(frames_a_second)
+  tab.click("Sound")
+  tab.click(pace)
+  heard = heard_during(() => {
+    tab.click("Start over")
+    wait(4s)
+  })
+
+  // With counts of 2 and 3, the coats repeat after six sheep.
+  bar = [white_note, red_note, blue_note, red_note, white_note, gold_chord]
+  expect tally_of(tab) > 0
+  expect heard == List.filled_by(tally_of(tab), i => i % 6).flat_map(beat => bar[beat])
+  tab.click("Sound")
+  expect heard_during(() => wait(2s)).is_empty()
 }
