@@ -111,7 +111,8 @@ are in their types, and are checked at run time wherever the compiler can't see 
 - The picture comes back after the browser's graphics are reset (site/test/graphics_reset.py).
 - A gloater flies no more than one ribbon, and it falls when it's spoiled.
 - A brush comes down as its paint goes on, and the fence follows the hand that drags it.
-- A landing plays the notes of that sheep's coat. Tests hear the pitches that the page asks for.
+- A landing plays the notes of that sheep's coat, even if several land in one frame. Tests hear the
+  pitches that the page asks for, at each pace.
 - The patterns' names, the captions, the tally's text, the controls, the address and the phone
   layout.
 

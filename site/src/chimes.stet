@@ -22,11 +22,20 @@ table notes_of(coat: Coat) -> List<(F64, F64)> {
 }
 
 task ring_for_landings {
-  run while @is_on and state.landed_count > 0
-  restart on state.landed_count
+  run while @is_on
 
-  for (frequency, loudness) in notes_of(state.sign.counts.coat_of(state.landed_count)) {
-    Speaker.pluck(frequency, loudness)
+  // Turning the sound on plays the last sheep that landed.
+  var rung = max(state.landed_count - 1, 0)
+  loop {
+    // Several can land in one frame.
+    for number in rung + 1..=state.landed_count {
+      for (frequency, loudness) in notes_of(state.sign.counts.coat_of(number)) {
+        Speaker.pluck(frequency, loudness)
+      }
+    }
+
+    rung = state.landed_count
+    await until state.landed_count != rung
   }
 }
 
