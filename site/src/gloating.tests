@@ -1,0 +1,111 @@
+// Who gloats, going by the ribbons, the keepers' faces and what a screen reader is told.
+import test_tabs { BrowserTab, css, wait }
+import ./looking { coats_in_row, open_paused, sharpen, stage_of, tally_of, wait_for_tally }
+import ./paint/ribbons { read_ribbons }
+import ./rules/counts { Keeper }
+import ./scene/poses { Attitude }
+
+with test_tabs
+
+// Tells a waking face by the white of an eye, and by how far the mouth is open.
+fn read_face(tab: BrowserTab, keeper: Keeper) -> Attitude {
+  stage = stage_of(tab)
+  colors = [(-13.5, -6.0), (-1.6, 23.0), (0.0, 27.0)].map(((across, down)) => {
+    (x, y) = (stage.shop_x(keeper) - 14.0 + across, stage.lane_y - 116.0 + down)
+    tab.color_at(css("canvas"), x * stage.scale, y * stage.scale)
+  })
+
+  if colors[0].b < 220 { return :gloating }
+  if colors[1].g > 80 { return :sulking }
+  if colors[2].g > 80 { :counting } else { :aghast }
+}
+
+fn read_faces(tab: BrowserTab) -> (Attitude, Attitude) {
+  (read_face(tab, :baker), read_face(tab, :barber))
+}
+
+fn announced(tab: BrowserTab) -> List<Text> { tab.texts(css("[role=status] p")) }
+
+fn expect_no_gloating(tab: BrowserTab) {
+  expect announced(tab) == []
+  expect read_ribbons(tab) == []
+  expect read_faces(tab) == (:counting, :counting)
+}
+
+test "starting over spoils the baker's boast, until sheep 12 has landed on sheep 3" {
+  set_time_limit(240s)
+  tab = open_paused("/")
+  sharpen(tab)
+  tab.click("Amble")
+  wait(400ms)
+  expect tally_of(tab) == 36 and read_ribbons(tab) == ["Straight as a baguette!"]
+  expect read_faces(tab) == (:gloating, :sulking)
+
+  tab.click("Start over")
+  expect announced(tab) == []
+  wait(400ms)
+  expect read_faces(tab) == (:aghast, :counting)
+  wait(600ms)
+  for tally in 0..=11 {
+    wait_for_tally(tab, tally)
+    expect_no_gloating(tab)
+  }
+
+  // Sheep 12 is nearly down.
+  wait(800ms)
+  expect tally_of(tab) == 11
+  expect_no_gloating(tab)
+
+  wait_for_tally(tab, 12)
+  expect announced(tab) == ["The baker gloats: Straight as a baguette!"]
+  expect read_faces(tab) == (:gloating, :sulking)
+  wait(800ms)
+  expect read_ribbons(tab) == ["Straight as a baguette!"]
+}
+
+test "in a dead heat, the barber gloats alone until the baker has a column too" {
+  set_time_limit(240s)
+  tab = open_paused("/?baker=5&barber=4&pen=20")
+  tab.click("Amble")
+  tab.click("Start over")
+  wait_for_tally(tab, 23)
+  sharpen(tab)
+  expect_no_gloating(tab)
+
+  wait_for_tally(tab, 24)
+  expect announced(tab) == ["The barber gloats: Sharp as a razor!"]
+  expect read_faces(tab) == (:sulking, :gloating)
+  wait(800ms)
+  expect read_ribbons(tab) == ["Sharp as a razor!"]
+
+  wait_for_tally(tab, 25)
+  expect announced(tab)
+    == ["The baker gloats: Mine are straighter!", "The barber gloats: Stop splitting hairs!"]
+  expect read_faces(tab) == (:gloating, :gloating)
+  wait(1s)
+  expect read_ribbons(tab) == ["Mine are straighter!", "Stop splitting hairs!"]
+}
+
+test "new numbers are judged at once by the new places, and the captions don't wait for sheep" {
+  set_time_limit(120s)
+  tab = open_paused("/?pen=12")
+  tab.click("Stampede")
+  tab.click("Start over")
+  wait(1s)
+  tab.click("Pause")
+  wait_for_tally(tab, 14)
+  sharpen(tab)
+  expect_no_gloating(tab)
+  expect tab.texts(css(".baker small, .barber small"))
+    == ["Awning stripes: 12 = 4 × 3", "Awning stripes: 12 = 3 × 4"]
+
+  for _ in 0..4 { tab.press_in("The pen's fence", "left") }
+  expect announced(tab) == ["The barber gloats: Not a hair out of place!"]
+  wait(200ms)
+  expect coats_in_row(tab, 1, 8) != "R..G..  "
+  expect read_faces(tab) == (:sulking, :gloating)
+  wait(800ms)
+  expect read_ribbons(tab) == ["Not a hair out of place!"]
+  wait(400ms)
+  expect coats_in_row(tab, 1, 8) == "R..G..  "
+}
