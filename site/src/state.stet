@@ -37,7 +37,7 @@ task keep_address {
 
 pub fn advance(ms: u16) {
   @night.advance(ms, if @is_paused { none } else { @pace })
-  advance_ribbons(edit @ribbons, @sign, ms)
+  advance_ribbons(edit @ribbons, @night, ms)
 
   // A wider pen can bring the top down into view, and the view then follows it again.
   if @shot.is_at_top() { @lookout = none }

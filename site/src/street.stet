@@ -68,7 +68,7 @@ pub view Street() {
     }
     <div class="sr-only" role="status">
       for keeper in Keeper.all {
-        if boast_of(state.sign, keeper) is some(boast) {
+        if boast_of(state.night, keeper) is some(boast) {
           <p>"The {keeper.name} gloats: {boast.words}"</p>
         }
       }

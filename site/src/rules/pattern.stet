@@ -1,4 +1,4 @@
-// The patterns that a count makes in a pen, and who gets to gloat about them.
+// The patterns that a count makes in a pen.
 import ./counts { Counts, Keeper }
 import ./pen { Number, Width, place_of }
 
@@ -33,7 +33,7 @@ pub fn pattern_of(count: Int, width: Width) -> Pattern {
 
 pub fn Sign.pattern(self, keeper: Keeper) -> Pattern { pattern_of(@counts.by(keeper), @width) }
 
-pub fn Sign.is_gloating(self, keeper: Keeper) -> Bool {
+pub fn Sign.has_stripes(self, keeper: Keeper) -> Bool {
   claim result == (@width % @counts.by(keeper) == 0)
 
   @pattern(keeper) == :stripes
@@ -45,16 +45,16 @@ pub fn Sign.has_zigzags(self) -> Bool {
     | (:right_spiral, :left_spiral)
 }
 
-// While a keeper gloats, every column is either all theirs or not theirs at all.
-pub proof fn no_boast_is_empty(sign: Sign, keeper: Keeper, one: Number, other: Number) {
-  require sign.is_gloating(keeper)
+// If a keeper has stripes, every column is either all theirs or not theirs at all.
+pub proof fn stripes_are_unbroken(sign: Sign, keeper: Keeper, one: Number, other: Number) {
+  require sign.has_stripes(keeper)
   require place_of(one, sign.width).column == place_of(other, sign.width).column
   claim sign.counts.is_claimed(one, keeper) == sign.counts.is_claimed(other, keeper)
 }
 
-// A keeper who isn't gloating has a broken column: the sheep on top of their first isn't theirs.
-pub proof fn no_boast_is_missed(sign: Sign, keeper: Keeper, first: Number, above: Number) {
-  require not sign.is_gloating(keeper) and first == sign.counts.by(keeper)
+// Any other keeper has a broken column: the sheep on top of their first isn't theirs.
+pub proof fn other_patterns_are_broken(sign: Sign, keeper: Keeper, first: Number, above: Number) {
+  require not sign.has_stripes(keeper) and first == sign.counts.by(keeper)
   require place_of(above, sign.width).column == place_of(first, sign.width).column
   require place_of(above, sign.width).row == place_of(first, sign.width).row + 1
   claim sign.counts.is_claimed(first, keeper) and not sign.counts.is_claimed(above, keeper)

@@ -16,7 +16,7 @@ test "each sample shows what its label says" {
   for keeper in counts.Keeper.all {
     expect Sample.spiral.sign.pattern(keeper) == :left_spiral
     expect Sample.checks.sign.pattern(keeper) == :checks
-    expect Sample.dead_heat.sign.is_gloating(keeper)
+    expect Sample.dead_heat.sign.has_stripes(keeper)
   }
 
   expect Sample.zigzags.sign.has_zigzags()

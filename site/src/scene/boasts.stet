@@ -1,6 +1,6 @@
 // What a gloating keeper says, and the ribbons that it's painted on.
 import ../rules/counts { Keeper }
-import ../rules/pattern { Sign }
+import ../rules/night { Night }
 
 pub const unfurl_ms = 700
 pub const fall_ms = 900
@@ -23,13 +23,19 @@ const barber_lines = [
 
 pub data Boast { keeper: Keeper, words: Text, is_tied: Bool }
 
-pub fn boast_of(sign: Sign, keeper: Keeper) -> Boast? {
-  claim (result is not none) == sign.is_gloating(keeper)
+pub fn boast_of(night: Night, keeper: Keeper) -> Boast? {
+  claim (result is not none) == night.is_gloating(keeper)
   claim if result is some(boast) { boast.keeper == keeper }
 
-  if not sign.is_gloating(keeper) { return none }
-  is_tied = sign.is_gloating(:baker) and sign.is_gloating(:barber)
-  choice = sign.width + sign.counts.by(keeper)
+  // The words for a tie appear exactly while both gloat.
+  claim if result is some(boast) {
+    boast.is_tied == (night.is_gloating(:baker) and night.is_gloating(:barber))
+      and boast.is_tied == (boast.words is "Mine are straighter!" | "Stop splitting hairs!")
+  }
+
+  if not night.is_gloating(keeper) { return none }
+  is_tied = night.is_gloating(:baker) and night.is_gloating(:barber)
+  choice = night.heap.width + night.counts.by(keeper)
   words = match keeper {
     :baker if is_tied => "Mine are straighter!"
     :barber if is_tied => "Stop splitting hairs!"
@@ -43,20 +49,20 @@ pub fn boast_of(sign: Sign, keeper: Keeper) -> Boast? {
 // A ribbon flies until its boast is spoiled, and then it falls.
 pub data Ribbon { boast: Boast, flown_ms: Int = 0, fallen_ms: Int? = none }
 
-pub fn advance_ribbons(edit ribbons: List<Ribbon>, sign: Sign, ms: Int) {
+pub fn advance_ribbons(edit ribbons: List<Ribbon>, night: Night, ms: Int) {
   // A keeper has a ribbon flying exactly when they're gloating.
   claim every keeper: Keeper {
-    sign.is_gloating(keeper)
+    night.is_gloating(keeper)
       == any ribbon in ribbons { ribbon.boast.keeper == keeper and ribbon.fallen_ms is none }
   }
 
-  // It has the boast for these numbers, and not one that's left over from others.
+  // It has the boast for this moment, and not one that's left over from another.
   claim every ribbon in ribbons {
-    if ribbon.fallen_ms is none { boast_of(sign, ribbon.boast.keeper) == ribbon.boast }
+    if ribbon.fallen_ms is none { boast_of(night, ribbon.boast.keeper) == ribbon.boast }
   }
 
   for edit ribbon in ribbons {
-    if ribbon.fallen_ms is none and boast_of(sign, ribbon.boast.keeper) == ribbon.boast {
+    if ribbon.fallen_ms is none and boast_of(night, ribbon.boast.keeper) == ribbon.boast {
       ribbon.flown_ms += ms
     } else {
       ribbon.fallen_ms = (ribbon.fallen_ms else 0) + ms
@@ -65,7 +71,7 @@ pub fn advance_ribbons(edit ribbons: List<Ribbon>, sign: Sign, ms: Int) {
 
   ribbons.retain(ribbon => (ribbon.fallen_ms else 0) < fall_ms)
   for keeper in Keeper.all {
-    boast = boast_of(sign, keeper) else continue
+    boast = boast_of(night, keeper) else continue
     is_flying = ribbons.any(ribbon => ribbon.boast == boast and ribbon.fallen_ms is none)
     if not is_flying { ribbons.push(Ribbon { boast }) }
   }

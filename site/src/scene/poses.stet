@@ -18,6 +18,15 @@ pub data Pose {
 }
 
 pub fn pose_of(night: Night, ribbons: [Ribbon], keeper: Keeper) -> Pose {
+  // Until they're asleep, a keeper looks smug exactly while gloating, and only sulks at a gloater.
+  claim (result.attitude == :asleep) == night.is_over()
+  claim (result.attitude == :gloating) == (night.is_gloating(keeper) and not night.is_over())
+  claim (result.attitude == :sulking)
+    == (not night.is_over()
+      and not night.is_gloating(keeper)
+      and (night.is_gloating(:baker) or night.is_gloating(:barber))
+      and every ribbon in ribbons { ribbon.boast.keeper != keeper })
+
   count = night.counts.by(keeper)
   passed = min(distance_past(night, keeper, 0) / gap, flock_size)
   last_claimed = passed / count * count
@@ -48,9 +57,9 @@ fn distance_past(night: Night, keeper: Keeper, number: Int) -> Int {
 
 fn attitude_of(night: Night, ribbons: [Ribbon], keeper: Keeper) -> Attitude {
   if night.is_over() { return :asleep }
-  if night.sign().is_gloating(keeper) { return :gloating }
+  if night.is_gloating(keeper) { return :gloating }
 
   // Any ribbon that they still have is on its way down.
   if ribbons.any(ribbon => ribbon.boast.keeper == keeper) { return :aghast }
-  if Keeper.all.any(rival => night.sign().is_gloating(rival)) { :sulking } else { :counting }
+  if Keeper.all.any(rival => night.is_gloating(rival)) { :sulking } else { :counting }
 }

@@ -14,12 +14,12 @@ test "the baker counts to three, and the brush lands as the third sheep turns re
 }
 
 test "a gloater is aghast when spoiled, and then sulks at the rival" {
-  var night = Night(Sign(3, 4, 9)), ribbons = List<Ribbon>()
-  advance_ribbons(edit ribbons, night.sign(), 16)
+  var night = Night(Sign(3, 4, 9), head_start: 36), ribbons = List<Ribbon>()
+  advance_ribbons(edit ribbons, night, 16)
   expect attitude_of(night, ribbons, :baker) == :gloating
   night.hold_fence(8.0)
   expect attitude_of(night, ribbons, :baker) == :aghast
-  advance_ribbons(edit ribbons, night.sign(), 1000)
+  advance_ribbons(edit ribbons, night, 1000)
   expect attitude_of(night, ribbons, :baker) == :sulking
   night.hold_fence(7.0)
   expect attitude_of(night, ribbons, :baker) == :counting
