@@ -39,10 +39,14 @@ motion. "Start over" empties the pen and keeps your numbers.
 
 ## Where the brief was open
 
-- A keeper gloats over *unbroken* columns, which is when their count divides the width. Every 8th
-  sheep in a pen of 4 makes one column full of gaps, and earns no boast.
+- A keeper gloats exactly when their count divides the width, which makes unbroken columns, and one
+  of their landed sheep has its place directly on another of theirs. Sheep in the air don't count,
+  and "Start over" spoils a boast. The ribbons, the faces and what a screen reader is told all follow
+  that, and the words for a tie appear only while both gloat.
+- A column with gaps earns no boast, as with every 8th sheep in a pen of 4.
 - A gold sheep belongs to both keepers, so both can gloat at once. They gloat in their sleep, too.
-- A boast follows the numbers at once, without waiting for the sheep to land or settle.
+- New numbers are judged at once, by the new places, without waiting for the scramble.
+- The captions go by the three numbers alone, so they can name stripes before anyone gloats.
 - A new count repaints the sheep that are already in the pen.
 - The view follows the sheep that have landed, so it eases into a new pace about a second after the
   line does. Sheep in the air take up no room, and squash nobody.
@@ -72,9 +76,12 @@ motion. "Start over" empties the pen and keeps your numbers.
 - A frame's list of sheep to paint has none twice, and gives each its right coat. It has the line
   as far back as the picture's edge, all those in the air, and each landed one whose spot is in the
   picture, at that spot.
-- A keeper has a boast exactly when every column of the whole flock, landed or not, is either all
-  theirs or not theirs at all. After each frame, just those keepers have a ribbon flying, and it has
-  the boast for the current numbers.
+- A keeper gloats exactly when their sheep make unbroken columns, and at least one of those is two
+  landed sheep high. So nobody gloats over a single row, and nobody has to wait for a third.
+- After each frame, just those keepers have a ribbon flying, and it has their current boast. That's
+  the words for a tie exactly while both gloat.
+- Until dawn, a keeper is posed gloating exactly while they gloat. They sulk exactly while just their
+  rival does, once any ribbon of their own has fallen.
 
 **Where the proofs stop:** they're about values, in calls that don't panic. They begin after the
 browser's clock and pointer have been turned into milliseconds and sheep, and end at the lists of
@@ -92,6 +99,7 @@ are in their types, and are checked at run time wherever the compiler can't see 
   - The numbers on sheep that are walking, leaping and clambering: all those that nothing covers, in
     each frame of one scramble.
   - A ribbon's color, and the words of all twelve boasts, one after another in a single visit.
+  - Both keepers' faces, as boasts are earned and spoiled.
 - No sheep teleports on the screen when the fence moves, whether it's in the air, in the heap or in
   the middle of another scramble. Tests follow each one by the millisecond, for generated moves.
   - After any nudge of one sheep's width, each travels in small steps. A bigger move is faster.
@@ -113,8 +121,8 @@ are in their types, and are checked at run time wherever the compiler can't see 
 - A brush comes down as its paint goes on, and the fence follows the hand that drags it.
 - A landing plays the notes of that sheep's coat, even if several land in one frame. Tests hear the
   pitches that the page asks for, at each pace.
-- The patterns' names, the captions, the tally's text, the controls, the address and the phone
-  layout.
+- The patterns' names, the captions, the tally's text, the boasts that a screen reader is told, the
+  controls, the address and the phone layout.
 
 The rest of the artwork was checked by eye. A test runs the code that turns a pitch into a tone,
 but nothing listens to the tone itself.

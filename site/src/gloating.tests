@@ -99,7 +99,12 @@ test "new numbers are judged at once by the new places, and the captions don't w
   expect tab.texts(css(".baker small, .barber small"))
     == ["Awning stripes: 12 = 4 × 3", "Awning stripes: 12 = 3 × 4"]
 
-  for _ in 0..4 { tab.press_in("The pen's fence", "left") }
+  // This is one move, since the baker would gloat for a moment at 9.
+  stage = stage_of(tab)
+  tab.point_at("The pen's fence", 24.0, 100.0)
+  tab.pointer_down()
+  tab.point_at("The pen's fence", 24.0 + stage.fence_x(8.0) - stage.fence_x(12.0), 100.0)
+  tab.pointer_up()
   expect announced(tab) == ["The barber gloats: Not a hair out of place!"]
   wait(200ms)
   expect coats_in_row(tab, 1, 8) != "R..G..  "

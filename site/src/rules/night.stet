@@ -4,7 +4,7 @@ import ./counts { Coat, Counts, Keeper, coat_from }
 import ./heap { Heap, leap_ms }
 import ./motion { mix }
 import ./pattern { Sign }
-import ./pen { flock_size, narrowest, place_of, widest }
+import ./pen { flock_size, lies_on, narrowest, widest }
 import ./trail { Trail }
 
 // The distance from one sheep in the line to the next, in the small steps that the line moves by.
@@ -172,18 +172,14 @@ pub proof fn the_tally_never_falls(earlier: Night, later: Night) {
   claim later.landed_count() >= earlier.landed_count()
 }
 
-spec fn Night.is_down_for(self, number: pen.Number, keeper: Keeper) -> Bool {
-  number <= @landed_count() and number % @counts.by(keeper) == 0
-}
-
 // Whether one of a keeper's landed sheep has its place directly on another of theirs.
 spec fn Night.has_a_column(self, keeper: Keeper) -> Bool {
   any lower: pen.Number {
     any upper: pen.Number {
-      @is_down_for(lower, keeper)
-        and @is_down_for(upper, keeper)
-        and place_of(upper, @heap.width).column == place_of(lower, @heap.width).column
-        and place_of(upper, @heap.width).row == place_of(lower, @heap.width).row + 1
+      lies_on(upper, lower, @heap.width)
+        and max(lower, upper) <= @landed_count()
+        and @counts.is_claimed(lower, keeper)
+        and @counts.is_claimed(upper, keeper)
     }
   }
 }
@@ -195,7 +191,11 @@ pub fn Night.is_gloating(self, keeper: Keeper) -> Bool {
   claim if @landed_count() <= @heap.width { not result }
   claim if @landed_count() >= 2 * @heap.width { result == @sign().has_stripes(keeper) }
 
-  @sign().has_stripes(keeper)
+  // In stripes, the first of theirs to lie on another is one row above their very first.
+  first: pen.Number = @counts.by(keeper)
+  above: pen.Number = first + @heap.width
+  prove lies_on(above, first, @heap.width)
+  @sign().has_stripes(keeper) and above <= @landed_count()
 }
 
 pub fn Night.seconds(self) -> F64 { F64(@heap.clock) / 1000.0 }

@@ -21,6 +21,11 @@ pub fn place_of(number: Number, width: Width) -> Place {
   Place { row: (number - 1) / width, column: (number - 1) % width }
 }
 
+pub spec fn lies_on(upper: Number, lower: Number, width: Width) -> Bool {
+  (top, bottom) = (place_of(upper, width), place_of(lower, width))
+  top.column == bottom.column and top.row == bottom.row + 1
+}
+
 // Each sheep lies just right of the one before it, or starts the next row if that one ended a row.
 pub proof fn sheep_lie_in_counting_order(number: Number, next: Number, width: Width) {
   require next == number + 1
