@@ -11,19 +11,6 @@ only been tried in Chromium.
     stet test --scripts # the page tests need Chromium, and the script needs Python too
     stet prove
 
-## Questions for the owner
-
-1. **Should a boast wait until there's a column to see?** It goes by the three numbers alone, so
-   after "Start over" the baker gloats over an empty pen. It could wait until one of a keeper's
-   sheep has landed on another, which takes up to half a minute at Amble.
-2. **Does a straight column with gaps earn a boast?** Every 8th sheep in a pen of 4 is in one
-   column, and nobody gloats. Allowing it would add a boast to 12 pairs of count and width.
-3. **May a keeper gloat when all their sheep are gold?** With counts of 3 and 6 in a pen of 12, the
-   barber does, though no sheep is blue. Gold could count for neither of them.
-4. **Should a big move of the fence take longer?** Every scramble lasts 1.3 seconds. From 20 to 2
-   with a full heap, a sheep covers up to 100 pixels in a frame, which is more of a tumble than a
-   clamber. A slower one would keep a visitor waiting for the new pattern.
-
 ## How to use it
 
 - **Set each keeper's count,** from 2 to 12, with the red and blue buttons.
@@ -44,9 +31,11 @@ motion. "Start over" empties the pen and keeps your numbers.
   and "Start over" spoils a boast. The ribbons, the faces and what a screen reader is told all follow
   that, and the words for a tie appear only while both gloat.
 - A column with gaps earns no boast, as with every 8th sheep in a pen of 4.
-- A gold sheep belongs to both keepers, so both can gloat at once. They gloat in their sleep, too.
+- A gold sheep belongs to both keepers, so both can gloat at once, and so can one whose sheep are all
+  gold. They gloat in their sleep, too.
 - New numbers are judged at once, by the new places, without waiting for the scramble.
 - The captions go by the three numbers alone, so they can name stripes before anyone gloats.
+- Every scramble takes 1.3 seconds, however far the fence has moved.
 - A new count repaints the sheep that are already in the pen.
 - The view follows the sheep that have landed, so it eases into a new pace about a second after the
   line does. Sheep in the air take up no room, and squash nobody.
