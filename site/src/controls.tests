@@ -76,3 +76,29 @@ test "the sound is off until it's asked for, and the count goes on while it play
   expect tab.attribute("Sound", "aria-pressed") == "true"
   expect tab.texts(css(".tally")) == ["49 of 1000 sheep"]
 }
+
+test "the baker's minus button keeps the focus at 2, and Tab goes on to his plus button" {
+  tab = open_street()
+  minus = "Decrease the baker's count"
+  tab.press_in(minus, "enter")
+  tab.press("enter")
+  expect tab.texts(css(".baker b")) == ["2nd"]
+  expect tab.is_disabled(minus) and tab.is_focused(minus)
+  tab.press("tab")
+  expect tab.is_focused("Increase the baker's count")
+}
+
+test "Pause keeps the focus when the thousandth sheep lands, and then does nothing" {
+  set_time_limit(120s)
+  tab = open_street("/?pen=2")
+  tab.resize(400, 600)
+  tab.click("Stampede")
+  tab.focus("Pause")
+  wait(72s)
+  expect tab.texts(css(".tally")) == ["Asleep at last"]
+  expect tab.is_disabled("Pause") and tab.is_focused("Pause")
+  for key in ["enter", "space"] {
+    tab.press(key)
+    expect tab.name_of(css(".pause")) == "Pause"
+  }
+}

@@ -143,3 +143,11 @@ test "at any scale, a key, the wheel and a finger each scroll as far as they sho
     tab.click("Back to the top")
   }
 }
+
+test "after Enter on Back to the top, the picture has the focus, and Down scrolls it again" {
+  tab = open_tall_heap()
+  tab.scroll_by(css("canvas"), 0.0, 5000.0)
+  tab.press_in("Back to the top", "enter")
+  expect not tab.is_visible("Back to the top") and tab.is_focused(css("canvas"))
+  expect pixels_scrolled(tab, () => tab.press("down")).is_near(67.6, 1.0)
+}
