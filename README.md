@@ -18,6 +18,8 @@ only been tried in Chromium.
   Escape undoes a drag.
 - **Scroll or drag the picture** to visit the squashed.
 - Try a sample pattern, change the pace, or turn on the sound to hear one count against the other.
+- No button drops the keyboard's focus. One that becomes unavailable keeps it, and does nothing when
+  it's pressed. If "Back to the top" goes while it has the focus, the picture gets it.
 - The address holds the three numbers, once they've been left alone for 0.4 seconds. So a link
   shares your pattern and a reload keeps it, though the count begins again.
 
@@ -102,6 +104,8 @@ are in their types, and are checked at run time wherever the compiler can't see 
   - The view doesn't jump or jerk at a landing, a change of pace or a pause.
 - A key, the wheel and a finger each scroll by the right distance at six scales, and the wheel works
   over everything in the picture.
+- No button drops the focus. Tests press each one 20 times by Enter and by Space, wait for dawn on
+  "Pause", and make "Back to the top" go in four ways.
 - The picture keeps its size as the captions change, in windows from 321 to 1361 pixels wide. That's
   with the fonts of the machine that runs the tests, and a much wider font could still make it jump.
 - In a small or zoomed window, the picture keeps two fifths of each side.

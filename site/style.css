@@ -127,9 +127,15 @@ h1 span { display: block; font-size: 1.4em; color: var(--gold); }
   touch-action: manipulation;
 }
 
-.dial button:hover:enabled { filter: brightness(1.15); }
-.dial button:disabled { opacity: 0.3; }
+.dial button:hover:not([aria-disabled="true"]) { filter: brightness(1.15); }
 .dial svg { stroke-width: 3.5; }
+
+/* This fades the colors and not the whole button, so that its focus ring stays bright. */
+.dial button[aria-disabled="true"] {
+  background: color-mix(in srgb, var(--paint) 30%, transparent);
+  color: color-mix(in srgb, var(--on-paint) 30%, transparent);
+  opacity: 1;
+}
 
 .tools, .samples, .playback, .paces { display: flex; align-items: center; gap: 0.3rem; }
 .tools { flex-wrap: wrap; justify-content: space-between; }

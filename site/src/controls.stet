@@ -58,17 +58,32 @@ view Dial(
   ...div,
 ) {
   <div class="dial" ...>
-    <button aria-label="Decrease {name}" disabled={number == least} on.click={on.turn(number - 1)}>
+    <Button
+      aria-label="Decrease {name}"
+      is_available={number > least}
+      on.press={on.turn(number - 1)}
+    >
       <Icon name={icons.minus}/>
-    </button>
+    </Button>
     <div aria-live="polite" aria-atomic="true">
       <p>children()</p>
       <small>{caption}</small>
     </div>
-    <button aria-label="Increase {name}" disabled={number == most} on.click={on.turn(number + 1)}>
+    <Button
+      aria-label="Increase {name}"
+      is_available={number < most}
+      on.press={on.turn(number + 1)}
+    >
       <Icon name={icons.plus}/>
-    </button>
+    </Button>
   </div>
+}
+
+// For a button that can become unavailable. With `disabled`, it would lose the keyboard's focus.
+view Button(is_available: Bool, children: view(), on.press, ...button) {
+  <button aria-disabled={not is_available} on.click={if is_available { on.press() }} ...>
+    children()
+  </button>
 }
 
 view Samples() {
@@ -93,12 +108,12 @@ view Playback() {
         </button>
       }
     </div>
-    <button class="pause" disabled={state.is_over} on.click={state.toggle_pause()}>
+    <Button class="pause" is_available={not state.is_over} on.press={state.toggle_pause()}>
       <Icon name={if state.is_paused { icons.play } else { icons.pause }}/>
       <span>
         if state.is_paused { "Go on" } else { "Pause" }
       </span>
-    </button>
+    </Button>
     <button on.click={state.start_over()}>
       <Icon name={icons.rotate_ccw}/><span>"Start over"</span>
     </button>

@@ -48,8 +48,15 @@ fn scroll_by_key(event: KeyEvent) {
 pub view Street() {
   var pointers = gestures.Pointers()
 
-  <div class="street" on.wheel={scroll_by_wheel(event)}>
+  // If "Back to the top" goes while it has the focus, that falls to this div, which passes it on.
+  <div
+    class="street"
+    tabindex="-1"
+    on.focus={Window.focus("picture")}
+    on.wheel={scroll_by_wheel(event)}
+  >
     <canvas
+      id="picture"
       role="img"
       aria-label="A heap of numbered sheep"
       tabindex="0"

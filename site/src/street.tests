@@ -178,6 +178,7 @@ test "no button drops the focus, however often it's pressed" {
   set_time_limit(240s)
   key = each("enter", "space")
   tab = open_tall_heap()
+  tab.resize(375, 600)  // A small window is quicker to paint.
   tab.press_in(css("canvas"), "down")
   var pressed = Set<Text>()
   for _ in 0..tab.count(css("button")) {
