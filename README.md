@@ -75,8 +75,8 @@ motion. "Start over" empties the pen and keeps your numbers.
   rival does, once any ribbon of their own has fallen.
 
 **Where the proofs stop:** they're about values, in calls that don't panic. They begin after the
-browser's clock and pointer have been turned into milliseconds and sheep, and end at the lists of
-sheep and ribbons to paint. They take as given the paces, the length of a leap, where the brushes
+browser's clock and pointer have been turned into milliseconds and sheep, and end at the sheep,
+ribbons and poses to paint. They take as given the paces, the length of a leap, where the brushes
 are, and where a place is on the screen. The ranges of the counts, the width and a sheep's number
 are in their types, and are checked at run time wherever the compiler can't see that they hold.
 
@@ -87,8 +87,8 @@ are in their types, and are checked at run time wherever the compiler can't see 
     after a scroll.
   - The numbers on 56 sheep from 1 to 1000, digit by digit, and every digit on every coat.
     These are sheep at rest in the heap, on a laptop.
-  - The numbers on sheep that are walking, leaping and clambering: all those that nothing covers, in
-    each frame of one scramble.
+  - The numbers on sheep that are walking, leaping and clambering: all those that nothing covers,
+    five times a second through one scramble.
   - A ribbon's color, and the words of all twelve boasts, one after another in a single visit.
   - Both keepers' faces, as boasts are earned and spoiled.
 - No sheep teleports on the screen when the fence moves, whether it's in the air, in the heap or in

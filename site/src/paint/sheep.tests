@@ -158,11 +158,9 @@ fn Chase.new() -> Chase {
   chase
 }
 
-fn Chase.run_frames(edit self, count: Int, pace: Pace?) {
-  for _ in 0..count {
-    wait(200ms)
-    @night.advance(200, pace)
-  }
+fn Chase.run(edit self, ms: u16, pace: Pace) {
+  wait(Duration.from_ms(ms))
+  @night.advance(ms, pace)
 }
 
 fn Chase.widen_the_pen(edit self) {
@@ -190,14 +188,14 @@ test "sheep 38 wears 38 in the line, in the air, in its place and as it clambers
   set_time_limit(120s)
   var chase = Chase()
   chase.tab.click("Amble")
-  chase.run_frames(7, :amble)
+  chase.run(1400, :amble)
   expect chase.look_at(38) == (:walking, "38")
-  chase.run_frames(5, :amble)
+  chase.run(1000, :amble)
   expect chase.look_at(38) == (:leaping, "38")
-  chase.run_frames(5, :amble)
+  chase.run(1000, :amble)
   expect chase.look_at(38) == (:lying, "38")
   chase.widen_the_pen()
-  chase.run_frames(5, :amble)
+  chase.run(1000, :amble)
   expect chase.look_at(38) == (:clambering, "38")
 }
 
@@ -212,15 +210,15 @@ fn is_in_the_open(stage: Stage, figure: Figure, in_front: [Figure]) -> Bool {
     })
 }
 
-test "in each frame of a scramble, every moving sheep that's in the open wears its own number" {
+test "throughout a scramble, every moving sheep that's in the open wears its own number" {
   set_time_limit(240s)
   var chase = Chase(), seen = Set<(Gait, Int)>()
   stage = stage_of(chase.tab)
   chase.tab.click("Trot")
-  chase.run_frames(20, :trot)
+  chase.run(4000, :trot)
   chase.widen_the_pen()
   for _ in 0..7 {
-    chase.run_frames(1, :trot)
+    chase.run(200, :trot)
     in_view = chase.in_view()
     for i, figure in in_view {
       if figure.kick is none or not is_in_the_open(stage, figure, in_view[i + 1..]) { continue }
