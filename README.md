@@ -17,6 +17,7 @@ only been tried in Chromium.
 - **Drag the fence** to make the pen from 2 to 20 sheep wide. It takes the arrow keys too, and
   Escape undoes a drag.
 - **Scroll or drag the picture** to visit the squashed.
+- **Step back** to see every landed sheep at once, and **Save** to keep them as a poster.
 - Try a sample pattern, change the pace, or turn on the sound to hear one count against the other.
 - No button drops the keyboard's focus. One that becomes unavailable keeps it, and does nothing when
   it's pressed. If "Back to the top" goes while it has the focus, the picture gets it.
@@ -25,6 +26,50 @@ only been tried in Chromium.
 
 The page opens with four rows already in the pen, and opens paused if your device asks for less
 motion. "Start over" empties the pen and keeps your numbers.
+
+## The whole sign
+
+"Step back" turns on and off, and the page opens with it off. While it's on:
+
+- The heap is cut between rows into framed boards, which stand left to right with at least a sheep's
+  width between their frames. Each is as wide as the pen, fills from its bottom left, and carries on
+  from the one before. All but the last have equally many rows, and the last is cut to fit.
+- The boards are laid out for the whole thousand, so a landing moves nobody. A sheep appears when
+  the tally counts it.
+- Sheep are as large as fits: at least 18 pixels wide in a window of 1366 by 650, and 8 in one of
+  390 by 800. They're drawn more simply, and those under 16 pixels have no numerals.
+- After a new width, each travels to its new place in 1.3 seconds, while the old boards fade into
+  the new. None teleports or leaves the picture, even if the width changes again midway.
+- The keepers' faces and ribbons are above the boards, and a falling ribbon stays clear of them too.
+- There's no fence, no scrolling and no "Back to the top". Stepping back lets go of a held fence.
+  Turning it off returns to where you'd scrolled. It returns to the top if you hadn't, if you've
+  started over, or if the pen is now so wide that the top is in view from there.
+
+"Save" downloads a PNG named for the two counts and the width, such as sheep-3-4-9.png. It works in
+either view, and is unavailable while the tally is 0.
+
+- The poster has just the sheep that had landed at the press, lying in their places for the current
+  numbers, even in a scramble. Its boards are cut for those sheep, so no board or row is empty.
+- Each sheep is from 48 to 120 pixels wide, and wears its number. The title, the three numbers and
+  any current boasts are lettered on it.
+- Neither side is over 4096 pixels, and nothing on it depends on the window.
+
+Two rules always hold:
+
+- The whole sign, on the screen or saved, has each landed sheep exactly once, and no other. At rest,
+  each is wholly in the picture, in counting order, with the coat and column that it has in the pen.
+- Stepping back, returning and saving never change the night: the same sheep land at the same
+  moments, and the same keepers gloat.
+
+## The close view
+
+- Flying ribbons stay in the picture as you scroll down. They shrink, and move over the shops if
+  those are beside the pen. "Back to the top" and the fence's knob keep clear of their words.
+- "Drag the fence" never covers a sheep. It's outside the pen if there's room. Otherwise it's above
+  the heap, and scrolls away with the top. Leaping sheep pass in front of it.
+- Sheep take turns at several arcs, so that a stampede spreads out. Every leap takes one second.
+- The caption for a spiral to the right gives the width as one short of a multiple of the count, as
+  in "15 = 4 × 4 − 1".
 
 ## Where the brief was open
 
