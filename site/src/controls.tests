@@ -12,7 +12,7 @@ test "a new count repaints the sheep that are already in the pen" {
   expect coats_in_row(tab, 1, 9) == "G.R.RBR.R"
   expect tab.texts(css(".dial")) == [
     "The baker paints every 2nd Checks: 9 = 4 × 2 + 1",
-    "The barber paints every 5th A spiral to the right: 9 = 1 × 5 + 4",
+    "The barber paints every 5th A spiral to the right: 9 = 2 × 5 − 1",
     "The pen is 9 sheep wide A gold staircase on every 10th",
   ]
 }

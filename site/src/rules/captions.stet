@@ -29,7 +29,9 @@ table gold_name_of(pattern: Pattern) -> Str {
 }
 
 pub fn caption_for(sign: Sign, keeper: Keeper) -> Text {
-  "{name_of(sign.pattern(keeper))}: {division(sign.width, sign.counts.by(keeper))}"
+  (pattern, width, count) = (sign.pattern(keeper), sign.width, sign.counts.by(keeper))
+  sum = if pattern == :right_spiral { one_short(width, count) } else { division(width, count) }
+  "{name_of(pattern)}: {sum}"
 }
 
 pub fn gold_caption(sign: Sign) -> Text {
@@ -45,10 +47,16 @@ fn division(one: Int, other: Int) -> Text {
   if whole % part == 0 { product } else { "{product} + {whole % part}" }
 }
 
+fn one_short(width: Int, count: Int) -> Text { "{width} = {(width + 1) / count} × {count} − 1" }
+
 expect [2, 3, 11, 12, 21, 112, 132].map(n => ordinal(n)).join(" ")
   == "2nd 3rd 11th 12th 21st 112th 132nd"
 
 expect caption_for(Sign(3, 4, 15), :baker) == "Awning stripes: 15 = 5 × 3"
-expect caption_for(Sign(3, 4, 15), :barber) == "A spiral to the right: 15 = 3 × 4 + 3"
+expect caption_for(Sign(3, 4, 15), :barber) == "A spiral to the right: 15 = 4 × 4 − 1"
+expect caption_for(Sign(3, 4, 3), :barber) == "A spiral to the right: 3 = 1 × 4 − 1"
+expect caption_for(Sign(3, 4, 9), :barber) == "A spiral to the left: 9 = 2 × 4 + 1"
+expect caption_for(Sign(2, 4, 9), :baker) == "Checks: 9 = 4 × 2 + 1"
+expect caption_for(Sign(5, 4, 18), :baker) == "A scatter: 18 = 3 × 5 + 3"
 expect caption_for(Sign(8, 4, 4), :baker) == "A column full of gaps: 8 = 2 × 4"
 expect gold_caption(Sign(4, 6, 12)) == "Gold pillars on every 12th"
