@@ -126,20 +126,41 @@ fn walkers(night: Night, shot: Shot) -> List<Figure> {
 
 fn walking_y(shot: Shot) -> F64 { shot.lane_y - 28.0 }
 
+// A leap is pulled toward two points in turn, which are measured from the take-off. The sheep take
+// turns at these arcs, which were chosen to keep the fourteen of a stampede apart in any pen.
+const arcs_beside_the_shops = [
+  (Point { x: 60.0, y: -370.0 }, Point { x: 800.0, y: 40.0 }),
+  (Point { x: 40.0, y: -360.0 }, Point { x: 730.0, y: 20.0 }),
+  (Point { x: 160.0, y: -170.0 }, Point { x: 410.0, y: -90.0 }),
+]
+
+// On an upright screen the pen is under the line, so a sheep has to double back.
+const arcs_in_front_of_the_shops = [
+  (Point { x: 180.0, y: -90.0 }, Point { x: 70.0, y: 160.0 }),
+  (Point { x: -80.0, y: -500.0 }, Point { x: -440.0, y: 290.0 }),
+  (Point { x: 140.0, y: -260.0 }, Point { x: -240.0, y: -250.0 }),
+  (Point { x: 270.0, y: -210.0 }, Point { x: -310.0, y: -330.0 }),
+]
+
+fn arc_of(number: Number, shot: Shot) -> (Point, Point) {
+  arcs = if shot.stage.is_upright { arcs_in_front_of_the_shops[..] } else { arcs_beside_the_shops[..] }
+  arcs[number % arcs.size]
+}
+
 // A sheep that's `share` of the way through its leap over the fence.
 fn leaper(night: Night, shot: Shot, number: Number, goal: Point, share: F64) -> Figure {
   (x, y) = (shot.stage.line_x(0), walking_y(shot))
-  spring = mix(125.0, 200.0, quirk(number, 9)) + (if shot.stage.is_upright { 90.0 } else { 0.0 })
+  (spring, swoop) = arc_of(number, shot)
   somersault = if quirk(number, 2) < 0.12 { math.tau * share } else { 0.0 }
 
-  // On an upright screen the pen is under the line, so a sheep dives before it doubles back.
-  swoop = if shot.stage.is_upright { y + 170.0 } else { y + 100.0 - spring }
+  // A long drop spreads them out by itself, and a wide swing would bring them in through the fence.
+  depth = if shot.stage.is_upright { 0.0 } else { ((goal.y - y - 150.0) / 300.0).clamp(0.0, 0.7) }
   Figure {
     number,
     coat: night.coat_of(number),
     at: Point {
-      x: bezier(x, x + 70.0, max(goal.x - 60.0, x + 190.0), goal.x, share),
-      y: bezier(y, y - spring, swoop, goal.y, share),
+      x: bezier(x, x + spring.x, mix(x + swoop.x, goal.x, depth), goal.x, share),
+      y: bezier(y, y + spring.y, y + swoop.y, goal.y, share),
     },
     width: mix(walker_width, shot.sheep_width, share),
     mood: if share < 0.6 { :gleeful } else { :startled },

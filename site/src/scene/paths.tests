@@ -4,7 +4,7 @@ import ../rules/motion { Point }
 import ../rules/night { Night, Pace }
 import ../rules/pattern { Sign }
 import ../rules/pen { Number, Width, narrowest, widest }
-import ./figures { figures }
+import ./figures { Figure, figures }
 import ./shot { Shot }
 import ./stage { Stage }
 import ./watching { Screen, frame_ms }
@@ -193,4 +193,44 @@ test "sheep in the air when the fence moves stay in the picture, and land in the
   expect leapers.all(number => number <= film.night.landed_count())
   expect_no_teleports(film)
   expect_counting_order(film)
+}
+
+fn overlap(one: (F64, F64), other: (F64, F64)) -> F64 {
+  max(min(one.1, other.1) - max(one.0, other.0), 0.0)
+}
+
+// The share of one sheep's numerals that's behind another's wool.
+fn share_hidden(back: Figure, front: Figure) -> F64 {
+  across = overlap(
+    (back.at.x - 0.45 * back.width, back.at.x + 0.25 * back.width),
+    (front.at.x - 0.52 * front.width, front.at.x + 0.52 * front.width),
+  )
+  down = overlap(
+    (back.at.y - 0.12 * back.width, back.at.y + 0.24 * back.width),
+    (front.at.y - 0.42 * front.width, front.at.y + 0.42 * front.width),
+  )
+  across * down / (0.7 * 0.36 * back.width * back.width)
+}
+
+// They all leave one spot and land side by side, so some have to cross.
+test "in a stampede, nine in ten of the sheep in the air show their numerals, and all are in view" {
+  set_time_limit(120s)
+  stage = Screen.all[each(0..Screen.all.size)].stage()
+  head_start = each(0, 200)
+  for width in narrowest..=widest {
+    var night = stampede(width, head_start), seen = 0, hidden = 0
+    for _ in 0..100 {
+      night.advance(47, :stampede)
+      leapers = figures(night, Shot(stage, night))
+        .filter(it => night.landed_count() < it.number <= night.heap.sheep.size)
+      for i, figure in leapers {
+        half = figure.width / 2.0
+        expect half < figure.at.x < stage.width - half and half < figure.at.y
+        seen += 1
+        if leapers[i + 1..].sum(front => share_hidden(figure, front)) > 0.2 { hidden += 1 }
+      }
+    }
+
+    expect 10 * hidden < seen
+  }
 }
