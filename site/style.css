@@ -23,7 +23,7 @@ main {
 
 .street { position: relative; overflow: hidden; }
 .street canvas { position: absolute; inset: 0; width: 100%; height: 100%; outline-offset: -3px; touch-action: pinch-zoom; }
-.to-top { position: absolute; top: 1rem; left: 1rem; border-radius: 2rem; box-shadow: 0 2px 12px #000a; }
+.to-top { position: absolute; left: 1rem; border-radius: 2rem; box-shadow: 0 2px 12px #000a; }
 
 .fence {
   position: absolute;

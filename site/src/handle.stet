@@ -1,6 +1,7 @@
 // The fence is painted on the canvas. This lies over it, to take the pointer and the keys.
 import extra/panes/divider { Divider }
 import ./rules/pen { narrowest, widest }
+import ./scene/flying { knob_of }
 import ./state
 
 pub view FenceHandle() {
@@ -8,6 +9,7 @@ pub view FenceHandle() {
   var has_been_used = false
 
   live stage = state.stage
+  live knob = knob_of(state.shot)
   live span = F64(state.sign.width)
   live has_room_for_hint = @stage.fence_x(@span) * @stage.scale > 140.0
   live column_pixels = (@stage.fence_x(@span + 0.5) - @stage.fence_x(@span - 0.5)) * @stage.scale
@@ -19,8 +21,8 @@ pub view FenceHandle() {
     least={narrowest}
     most={widest}
     step={@column_pixels.round().to_int_clamped(1)}
-    style.left="{((state.shot.fence_x + 16.0) * @stage.scale).round()}px"
-    style.top="{(max(state.shot.lane_y - 12.0, 12.0) * @stage.scale).round()}px"
+    style.left="{(@knob.x * @stage.scale).round()}px"
+    style.top="{(@knob.y * @stage.scale).round()}px"
     on.grab={
       @grabbed_at = @span
       @has_been_used = true

@@ -7,6 +7,7 @@ import ./paint/picture { paint_picture }
 import ./paint/stamps { forget_stamps }
 import ./rules/counts { Keeper }
 import ./scene/boasts { boast_of }
+import ./scene/flying { ribbon_strip }
 import ./state
 
 // A hidden tab gets no frames, so a longer gap than this counts as this.
@@ -69,7 +70,11 @@ pub view Street() {
     ></canvas>
     <FenceHandle/>
     if not state.shot.is_at_top() {
-      <button class="primary to-top" on.click={state.return_to_top()}>
+      <button
+        class="primary to-top"
+        style.top="{(ribbon_strip * state.stage.scale).round()}px"
+        on.click={state.return_to_top()}
+      >
         <Icon name={icons.arrow_up}/>"Back to the top"
       </button>
     }

@@ -137,8 +137,8 @@ test "at any scale, a key, the wheel and a finger each scroll as far as they sho
     tenth = tab.bounding_box(canvas).height / 10.0
     expect pixels_scrolled(tab, () => tab.press_in(canvas, "down")).is_near(tenth, 1.0)
     expect pixels_scrolled(tab, () => tab.scroll_by(canvas, 0.0, -20.0)) == -20.0
-    tab.finger_down(canvas, 30.0, 200.0)
-    expect pixels_scrolled(tab, () => tab.finger_move(canvas, 30.0, 160.0)) == 40.0
+    tab.finger_down(canvas, 8.0, 200.0)
+    expect pixels_scrolled(tab, () => tab.finger_move(canvas, 8.0, 160.0)) == 40.0
     tab.finger_up()
     tab.click("Back to the top")
   }

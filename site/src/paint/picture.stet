@@ -4,6 +4,7 @@ import ../rules/counts { Keeper }
 import ../rules/night { Night }
 import ../scene/boasts { Ribbon }
 import ../scene/figures { figures }
+import ../scene/flying { placing_of }
 import ../scene/poses { pose_of }
 import ../scene/shot { Shot }
 import ../scene/stage { Stage }
@@ -25,9 +26,16 @@ pub fn paint_picture(canvas: HTMLCanvasElement, night: Night, shot: Shot, ribbon
   paint_fences(brush, shot)
   paint_lane(brush, shot)
   paint_gate(brush, shot)
-  for ribbon in ribbons { paint_ribbon(brush, shot, ribbon) }
+  if shot.is_at_top() { paint_ribbons(brush, shot, ribbons) }
   for figure in figures(night, shot) { paint_sheep(brush, figure) }
   for (keeper, pose) in poses { paint_slap(brush, shot, keeper, pose) }
+
+  // Sheep leap in front of the ribbons, but the heap mustn't bury them.
+  if not shot.is_at_top() { paint_ribbons(brush, shot, ribbons) }
+}
+
+fn paint_ribbons(brush: Brush, shot: Shot, ribbons: [Ribbon]) {
+  for ribbon in ribbons { paint_ribbon(brush, ribbon, placing_of(ribbon.boast, shot)) }
 }
 
 // Gives the canvas as many pixels as it covers on the screen, and a brush that works in units.

@@ -1,8 +1,8 @@
 // A boast unfurls across the sky, in gold on its keeper's color.
 import browser
-import ../rules/motion { Point, ease_out, progress }
+import ../rules/motion { ease_out, progress }
 import ../scene/boasts { Boast, Ribbon, fall_ms, unfurl_ms }
-import ../scene/shot { Shot }
+import ../scene/flying { Placing }
 import ./alphabet { width_of }
 import ./brush { Brush, rectangle }
 import ./colors { cream, gold, ink, paint_of, shade_of }
@@ -12,34 +12,22 @@ import ./stamps { centered, stamp }
 const arch = 0.00035
 const tail_length = 62.0
 
-pub fn paint_ribbon(brush: Brush, shot: Shot, ribbon: Ribbon) {
-  boast = ribbon.boast
-  (at, size) = placing_of(boast, shot)
+pub fn paint_ribbon(brush: Brush, ribbon: Ribbon, placing: Placing) {
+  (boast, at) = (ribbon.boast, placing.at)
+
+  // A ribbon shrinks smoothly as the view scrolls, and a few pictures have to serve for that.
+  size = (placing.size * 5.0).ceil() / 5.0
   reach = (half_length(boast) + tail_length) * size
   unfurled = reach * ease_out(progress(ribbon.flown_ms, unfurl_ms))
   fall = progress(ribbon.fallen_ms else 0, fall_ms).powi(2)
   sway = 0.012 * (F64(ribbon.flown_ms) / 600.0).sin()
-  brush.at(at.x, at.y + 240.0 * fall, turn: sway + 0.5 * fall, () => {
+  brush.at(at.x, at.y + 240.0 * fall, scale: placing.size / size, turn: sway + 0.5 * fall, () => {
     brush.fade(1.0 - fall)
     brush.clip(rectangle(-unfurled, -120.0, 2.0 * unfurled, 240.0))
     stamp(brush, "{boast.words} at {size}", centered(2.0 * reach, 150.0 * size), it => {
       it.at(0.0, 0.0, scale: size, () => paint_boast(it, boast))
     })
   })
-}
-
-// Where a ribbon's middle is, and how large it is. Two that are tied have to share the sky.
-fn placing_of(boast: Boast, shot: Shot) -> (Point, F64) {
-  stage = shot.stage
-  (middle, size) = if stage.is_upright {
-    (Point { x: stage.width / 2.0, y: shot.lane_y - 274.0 }, 0.88)
-  } else {
-    (Point { x: stage.pen_left + stage.pen_room / 2.0 + 20.0, y: shot.lane_y - 170.0 }, 1.35)
-  }
-
-  if not boast.is_tied { return (middle, size) }
-  side = if boast.keeper == :baker { -size } else { size }
-  (Point { x: middle.x + 70.0 * side, y: middle.y + 10.0 * size + 27.0 * side }, 0.72 * size)
 }
 
 fn half_length(boast: Boast) -> F64 { width_of(boast.words) / 2.0 + 26.0 }

@@ -1,0 +1,52 @@
+// Where the ribbons fly.
+import ../rules/motion { Point, mix }
+import ./boasts { Boast }
+import ./shot { Shot }
+
+// For someone who has scrolled down, the ribbons keep to this much of the top of the picture.
+pub const ribbon_strip = 112.0
+
+// How far the view scrolls while the ribbons move there.
+const perching_distance = 150.0
+
+// Where a ribbon's middle is, and how large it is.
+pub data Placing { at: Point, size: F64 }
+
+pub fn placing_of(boast: Boast, shot: Shot) -> Placing {
+  stage = shot.stage
+  x = stage.street_left + (if stage.is_upright { 270.0 } else { 225.0 })
+  (from, to) = (over_the_pen(boast, shot), in_the_strip(boast, x, 0.72))
+  share = min((stage.lane_y - shot.lane_y) / perching_distance, 1.0)
+  Placing {
+    at: Point { x: mix(from.at.x, to.at.x, share), y: mix(from.at.y, to.at.y, share) },
+    size: mix(from.size, to.size, share),
+  }
+}
+
+// Two that are tied have to share the sky.
+fn over_the_pen(boast: Boast, shot: Shot) -> Placing {
+  stage = shot.stage
+  (at, size) = if stage.is_upright {
+    (Point { x: stage.width / 2.0, y: stage.lane_y - 274.0 }, 0.88)
+  } else {
+    (Point { x: stage.pen_left + stage.pen_room / 2.0 + 20.0, y: stage.lane_y - 170.0 }, 1.35)
+  }
+
+  if not boast.is_tied { return Placing { at, size } }
+  side = if boast.keeper == :baker { -size } else { size }
+  Placing {
+    at: Point { x: at.x + 70.0 * side, y: at.y + 10.0 * size + 27.0 * side },
+    size: 0.72 * size,
+  }
+}
+
+fn in_the_strip(boast: Boast, x: F64, size: F64) -> Placing {
+  y = if not boast.is_tied { 46.0 } else if boast.keeper == :baker { 27.0 } else { 73.0 }
+  Placing { at: Point { x, y }, size }
+}
+
+// The top of the fence's knob. It stays in the picture, and below any ribbon that's over the pen.
+pub fn knob_of(shot: Shot) -> Point {
+  highest = if shot.stage.is_upright { ribbon_strip } else { 12.0 }
+  Point { x: shot.fence_x + 16.0, y: max(shot.lane_y - 12.0, highest) }
+}
