@@ -65,8 +65,8 @@ Two rules always hold:
 
 - Flying ribbons stay in the picture as you scroll down. They shrink, and move over the shops if
   those are beside the pen. "Back to the top" and the fence's knob keep clear of their words.
-- "Drag the fence" never covers a sheep. It's outside the pen if there's room. Otherwise it's above
-  the heap, and scrolls away with the top. Leaping sheep pass in front of it.
+- "Drag the fence" never covers a sheep. It's outside the pen if there's room, and otherwise above
+  the heap. It scrolls away with the top, and leaping sheep pass in front of it.
 - Sheep take turns at several arcs, so that a stampede spreads out. Every leap takes one second.
 - The caption for a spiral to the right gives the width as one short of a multiple of the count, as
   in "15 = 4 × 4 − 1".

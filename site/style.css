@@ -52,19 +52,6 @@ main {
 .fence:hover::before, .fence.dragging::before { scale: 1.15; }
 .fence:focus-visible::before { outline: 3px solid var(--cream); }
 
-.fence[data-hint]::after {
-  content: attr(data-hint);
-  position: absolute;
-  top: 0.2rem;
-  right: 3.4rem;
-  padding: 0.15rem 0.7rem;
-  border-radius: 1rem;
-  background: #1a142bcc;
-  color: var(--gold);
-  font: italic 700 clamp(0.9rem, 2vw, 1.25rem)/1.4 var(--font-heading);
-  white-space: nowrap;
-}
-
 .board {
   display: grid;
   gap: 0.55rem;

@@ -4,14 +4,14 @@ import ./rules/pen { narrowest, widest }
 import ./scene/flying { knob_of }
 import ./state
 
+pub var has_been_used = false
+
 pub view FenceHandle() {
   var grabbed_at = 0.0
-  var has_been_used = false
 
   live stage = state.stage
   live knob = knob_of(state.shot)
   live span = F64(state.sign.width)
-  live has_room_for_hint = @stage.fence_x(@span) * @stage.scale > 140.0
   live column_pixels = (@stage.fence_x(@span + 0.5) - @stage.fence_x(@span - 0.5)) * @stage.scale
 
   <Divider
@@ -35,6 +35,5 @@ pub view FenceHandle() {
       if event.key == "Home" { state.set_width(narrowest) }
       if event.key == "End" { state.set_width(widest) }
     }
-    data-hint={if @has_been_used or not @has_room_for_hint { none } else { "Drag the fence" }}
   />
 }

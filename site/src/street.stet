@@ -22,7 +22,7 @@ fn animate(canvas: HTMLCanvasElement) {
 
   var last_frame = (await Window.next_frame()).round()
   loop {
-    paint_picture(canvas, state.night, state.shot, state.ribbons)
+    paint_picture(canvas, state.night, state.shot, state.ribbons, not handle.has_been_used)
     now = (await Window.next_frame()).round()
     state.advance(u16((now - last_frame).to_int_clamped(0, longest_frame_ms)))
     last_frame = now

@@ -51,6 +51,7 @@ table strokes_of(letter: Char) -> (F64, Str)? {
   'A'  => (32.0, "M-5-6 C-6 4 6 3 11-11 L21-34 L25-4 Q26 2 32-3 M3-15 Q12-10 27-14")
   'B'  => (32.0, "M13-31 V-8 Q13 2 3-1 M4-20 C-8-36 27-39 27-27 Q27-20 17-18 C35-18 30 5 15-1")
   'C'  => (27.0, "M17-23 C28-22 28-35 18-34 C1-32-3 0 14 0 Q21 0 25-7")
+  'D'  => (34.0, "M13-31 V-8 Q13 2 3-1 M4-20 C-8-38 31-40 31-17 Q31 3 13-1")
   'M'  => (43.0, "M-4-5 C-3 3 6 2 8-10 L12-33 L21-4 L34-33 L36-4 Q37 2 43-3")
   'N'  => (33.0, "M-4-5 C-3 3 8 2 8-10 V-33 L27 0 V-24 C27-36 35-37 39-32")
   'P'  => (28.0, "M13-31 V-8 Q13 3 1-1 M4-20 C-8-37 29-40 29-25 Q28-15 18-15")

@@ -11,12 +11,13 @@ import ../scene/stage { Stage }
 import ./bedrooms { paint_bedroom, paint_slap }
 import ./brush { Brush }
 import ./fences { paint_fences, paint_gate }
+import ./hint { paint_hint }
 import ./ribbons { paint_ribbon }
 import ./sheep { paint_sheep }
 import ./shops { paint_shops }
 import ./sky { paint_lane, paint_sky }
 
-pub fn paint_picture(canvas: HTMLCanvasElement, night: Night, shot: Shot, ribbons: [Ribbon]) {
+pub fn paint_picture(canvas: HTMLCanvasElement, night: Night, shot: Shot, ribbons: [Ribbon], has_hint: Bool) {
   brush = brush_for(canvas, shot.stage) else return
   paint_sky(brush, night, shot)
   poses = Keeper.all.map(keeper => (keeper, pose_of(night, ribbons, keeper)))
@@ -26,6 +27,7 @@ pub fn paint_picture(canvas: HTMLCanvasElement, night: Night, shot: Shot, ribbon
   paint_fences(brush, shot)
   paint_lane(brush, shot)
   paint_gate(brush, shot)
+  if has_hint { paint_hint(brush, shot) }
   if shot.is_at_top() { paint_ribbons(brush, shot, ribbons) }
   for figure in figures(night, shot) { paint_sheep(brush, figure) }
   for (keeper, pose) in poses { paint_slap(brush, shot, keeper, pose) }

@@ -1,0 +1,64 @@
+import test_tabs { BrowserTab, css, wait }
+import ../looking { coat_at, letter_for, open_paused, stage_of }
+import ../rules/night { Night }
+import ../rules/pattern { Sign }
+import ../rules/pen { Number, Width }
+import ../scene/figures { figures }
+import ../scene/watching { Screen, Sight }
+
+test "the hint is between the picture's sides, and above the heap however far that's scrolled" (
+  screen: Screen,
+  width: Width,
+  count: Number,
+  scrolled_to: Number?,
+) {
+  night = Night(Sign(3, 4, width), head_start: count)
+  sight = Sight(screen, night, lookout: scrolled_to.map(number => F64(number)))
+  hint = placing_of_hint(sight.shot)
+  expect half_length * hint.size < hint.at.x < sight.shot.stage.width - half_length * hint.size
+  for figure in sight.landed { expect hint.at.y + 28.0 * hint.size < figure.at.y }
+}
+
+// Whether there's gold along the line of its small letters.
+fn shows_hint(tab: BrowserTab, shot: Shot) -> Bool {
+  (hint, scale) = (placing_of_hint(shot), shot.stage.scale)
+  colors = List.filled_by(60, i => {
+    tab.color_at(css("canvas"), (hint.at.x + F64(i - 30)) * scale, hint.at.y * scale)
+  })
+
+  colors.count(color => letter_for(color) == "G") > 8
+}
+
+test "the hint shows until the fence has been used" with test_tabs {
+  tab = open_paused("/?pen=3")
+  shot = Shot(stage_of(tab), Night(Sign(3, 4, 3), head_start: 12))
+  expect shows_hint(tab, shot)
+  tab.click("The pen's fence")
+  wait(200ms)
+  expect not shows_hint(tab, shot)
+}
+
+test "where the hint is above the heap, leaping sheep pass in front of it" with test_tabs {
+  set_time_limit(120s)
+  tab = open_paused("/")
+  tab.resize(390, 800, pixel_ratio: 2.0)
+  stage = stage_of(tab)
+  var night = Night(Sign(3, 4, 9), head_start: 36), crossings = 0
+  tab.click("Stampede")
+  for _ in 0..40 {
+    wait(200ms)
+    night.advance(200, :stampede)
+    shot = Shot(stage, night)
+    hint = placing_of_hint(shot)
+    for figure in figures(night, shot) {
+      // This is about where `coat_at` looks, unless the sheep is in a somersault.
+      (across, down) = (figure.at.x - hint.at.x, figure.at.y - 0.2 * figure.width - hint.at.y)
+      is_over_it = across.abs() < half_length * hint.size and down.abs() < 24.0 * hint.size
+      if not is_over_it or figure.tilt.abs() > 0.5 { continue }
+      expect coat_at(tab, stage, figure) != " "
+      crossings += 1
+    }
+  }
+
+  expect crossings >= 3
+}
