@@ -1,7 +1,7 @@
 // The sheep that have jumped the fence, and how they clamber when the pen changes width.
 // Distances here are in sheep, across from the left fence and up from the ground.
 import ./motion { Point, ease_out, hops, mix, progress, quirk }
-import ./pen { Number, Place, Width, flock_size, place_of }
+import ./pen { Number, Place, Width, flock_size, place_of, widest }
 
 pub const leap_ms = 1000
 pub const scramble_ms = 1300
@@ -20,6 +20,7 @@ pub type Heap {
   pub readonly clock: Int = 0,  // In milliseconds, as the other times are.
   scrambled_at: Int = -scramble_ms,
   stray_rows_per_sheep: F64 = 0.0,  // How far off `rows_per_sheep` was when the fence last moved.
+  former_shares: List<F64> = List.filled(widest + 1, 0.0),  // Each width's `share_of` then.
 }
   // The sheep are numbered 1, 2, 3 and so on, with none skipped or doubled.
   claim every i in 0..@sheep.size { @sheep[i].number == i + 1 }
@@ -79,6 +80,7 @@ pub fn Heap.set_width(edit self, width: Width) {
     clock: @clock,
     scrambled_at: @clock,
     stray_rows_per_sheep: @rows_per_sheep() - 1.0 / F64(width),
+    former_shares: List.filled_by(widest + 1, other => @share_of(other)),
   }
 }
 
@@ -127,6 +129,12 @@ pub fn Heap.bounce_of(self, sheep: Sheep) -> F64 {
 // This is one over the width, except that it changes smoothly in a scramble.
 pub fn Heap.rows_per_sheep(self) -> F64 {
   1.0 / F64(@width) + @stray_rows_per_sheep * @climb_left()
+}
+
+// How much of the heap's shape is that of a pen this wide. The shares of all widths add up to 1,
+// and pass smoothly to the new width in a scramble.
+pub fn Heap.share_of(self, width: Int) -> F64 {
+  mix(if width == @width { 1.0 } else { 0.0 }, @former_shares[width], @climb_left())
 }
 
 // Each sheep crosses the pen at its own speed.

@@ -215,7 +215,7 @@ fn resting_mood(number: Number, coat: Coat, load: Int) -> Mood {
   if temper < 0.5 { :cross } else if temper < 0.82 { :squashed } else { :dizzy }
 }
 
-fn with_blinks(mood: Mood, number: Number, clock: Int) -> Mood {
+pub fn with_blinks(mood: Mood, number: Number, clock: Int) -> Mood {
   period = 2600 + number * 397 % 2500
   if (clock + number * 761) % period < 150 { :blinking } else { mood }
 }
