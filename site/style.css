@@ -146,6 +146,17 @@ h1 span { display: block; font-size: 1.4em; color: var(--gold); }
 .paces button:not(:first-child) { border-left: 0; border-start-start-radius: 0; border-end-start-radius: 0; }
 .paces button:not(:last-child) { border-start-end-radius: 0; border-end-end-radius: 0; }
 
+@media (width < 83rem) {
+  .tools button { padding: 0 0.5rem; }
+}
+
+@media (width < 78rem) {
+  .pause { min-width: 0; }
+
+  /* These buttons keep their words for screen readers. */
+  .playback > button span { position: absolute; width: 1px; overflow: hidden; clip-path: inset(50%); }
+}
+
 @media (width < 70rem) {
   .dials { grid-template-columns: repeat(3, 1fr); gap: 0.35rem; }
   h1 { grid-column: 1 / -1; margin: 0 0 0.1rem; font-size: 1.15rem; }
@@ -153,10 +164,6 @@ h1 span { display: block; font-size: 1.4em; color: var(--gold); }
   .dial { gap: 0; padding: 0.15rem 0.3rem; font-size: 0.9rem; }
   .dial small { font-size: 0.78rem; }
   .tools { justify-content: center; gap: 0.4rem 1rem; }
-  .pause { min-width: 0; }
-
-  /* These buttons keep their words for screen readers. */
-  .playback > button span { position: absolute; width: 1px; overflow: hidden; clip-path: inset(50%); }
 }
 
 @media (width < 44rem), (height < 32rem) {
@@ -166,6 +173,13 @@ h1 span { display: block; font-size: 1.4em; color: var(--gold); }
   .paces { margin: 0; }
   .tools button { padding: 0 0.38rem; font-size: 0.78rem; }
   .tally { font-size: 0.78rem; }
+}
+
+/* On a phone the tally goes beside the title, or the buttons would take a row from the picture. */
+@media (22rem <= width < 28rem) {
+  .board { position: relative; }
+  h1 { margin-left: 0.4rem; font-size: 1rem; line-height: 1.2075rem; text-align: left; }
+  .tally { position: absolute; top: 0.5rem; right: 0.85rem; }
 }
 
 /* A phone on its side has no height to spare, so the board goes beside the picture. */

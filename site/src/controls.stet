@@ -120,5 +120,8 @@ view Playback() {
     <button aria-pressed={chimes.is_on} on.click={chimes.toggle()}>
       <Icon name={icons.music}/><span>"Sound"</span>
     </button>
+    <button aria-pressed={state.is_stepped_back} on.click={state.toggle_stepping_back()}>
+      <Icon name={icons.zoom_out}/><span>"Step back"</span>
+    </button>
   </div>
 }

@@ -79,3 +79,14 @@ test "moving the fence on a tablet doesn't resize the picture" {
   expect width_shown(tab) == "12"
   expect tab.bounding_box(css("canvas")) == before
 }
+
+test "stepping back lets go of a fence that's held between two widths" {
+  tab = open_street()
+  start = tab.bounding_box(fence).x
+  pull_to(tab, 11.7)
+  tab.press_in("Step back", "enter")
+  tab.pointer_up()
+  tab.press_in("Step back", "enter")
+  wait(1s)
+  expect (tab.bounding_box(fence).x - start).is_near(pixels_between(tab, 9.0, 12.0), 2.0)
+}

@@ -16,6 +16,7 @@ pub var ribbons = List<Ribbon>()
 pub var stage = Stage(1280.0, 660.0)
 pub var pace = Pace.trot
 pub var is_paused = Window.matches_media("(prefers-reduced-motion: reduce)")
+pub var is_stepped_back = false
 var lookout: F64? = none
 
 pub live sign = @night.sign()
@@ -40,7 +41,7 @@ pub fn advance(ms: u16) {
   advance_ribbons(edit @ribbons, @night, ms)
 
   // A wider pen can bring the top down into view, and the view then follows it again.
-  if @shot.is_at_top() { @lookout = none }
+  if not @is_stepped_back and @shot.is_at_top() { @lookout = none }
 }
 
 pub fn resize(across: F64, down: F64) { @stage = Stage(across, down) }
@@ -73,11 +74,20 @@ pub fn toggle_pause() { @is_paused = not @is_paused }
 
 pub fn start_over() {
   @night = Night(@sign)
+  @lookout = none
   @is_paused = false
 }
 
 pub fn scroll_up(pixels: F64) {
+  if @is_stepped_back { return }
   @lookout = @shot.lookout_after(@night, pixels / @stage.scale)
 }
 
 pub fn return_to_top() { @lookout = none }
+
+pub fn toggle_stepping_back() {
+  @is_stepped_back = not @is_stepped_back
+
+  // The fence goes, so a hand that's on it would have nothing to let go of.
+  @night.release_fence()
+}

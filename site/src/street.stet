@@ -3,6 +3,7 @@ import browser
 import icons { Icon }
 import extra/gestures
 import ./handle { FenceHandle }
+import ./paint/overview { paint_overview }
 import ./paint/picture { paint_picture }
 import ./paint/stamps { forget_stamps }
 import ./rules/counts { Keeper }
@@ -22,7 +23,12 @@ fn animate(canvas: HTMLCanvasElement) {
 
   var last_frame = (await Window.next_frame()).round()
   loop {
-    paint_picture(canvas, state.night, state.shot, state.ribbons, not handle.has_been_used)
+    if state.is_stepped_back {
+      paint_overview(canvas, state.night, state.stage)
+    } else {
+      paint_picture(canvas, state.night, state.shot, state.ribbons, not handle.has_been_used)
+    }
+
     now = (await Window.next_frame()).round()
     state.advance(u16((now - last_frame).to_int_clamped(0, longest_frame_ms)))
     last_frame = now
@@ -34,12 +40,15 @@ fn measure(canvas: HTMLCanvasElement) {
 }
 
 fn scroll_by_wheel(event: PointerEvent) {
+  if state.is_stepped_back { return }
+
   // With these keys held, the wheel is left to zoom the page.
   if event.ctrl or event.meta { return }
   state.scroll_up(gestures.wheel(event).dy)
 }
 
 fn scroll_by_key(event: KeyEvent) {
+  if state.is_stepped_back { return }
   stage = state.stage
   motion = gestures.key(event, stage.width * stage.scale, stage.height * stage.scale) else return
   event.prevent_default()
@@ -68,8 +77,8 @@ pub view Street() {
       on.pointercancel={@pointers.cancel(event)}
       on.mount={await animate(element)}
     ></canvas>
-    <FenceHandle/>
-    if not state.shot.is_at_top() {
+    if not state.is_stepped_back { <FenceHandle/> }
+    if not state.is_stepped_back and not state.shot.is_at_top() {
       <button
         class="primary to-top"
         style.top="{(ribbon_strip * state.stage.scale).round()}px"

@@ -1,5 +1,5 @@
 import test_tabs { BrowserTab, css, wait }
-import ./looking { coats_in_row, letter_for, open_street, stage_of }
+import ./looking { coats_in_row, letter_for, open_paused, open_street, stage_of, stampede_for }
 import ./scene/watching { Screen }
 
 with test_tabs
@@ -195,4 +195,54 @@ test "no button drops the focus, however often it's pressed" {
   }
 
   expect pressed.has("Back to the top") and pressed.has("Sound")
+}
+
+test "stepping back puts away the fence and the scrolling, and returning finds the same rows" {
+  set_time_limit(120s)
+  (tab, canvas) = (open_paused("/"), css("canvas"))
+  stampede_for(tab, 20s)
+  tab.scroll_by(canvas, 0.0, 5000.0)
+  expect tab.attribute("Step back", "aria-pressed") == "false"
+  tab.press_in("Step back", "enter")
+  expect tab.attribute("Step back", "aria-pressed") == "true" and tab.is_focused("Step back")
+  expect not tab.is_visible("Back to the top") and not tab.is_visible("The pen's fence")
+
+  tab.scroll_by(canvas, 0.0, -300.0)
+  tab.press_in(canvas, "up")
+  tab.finger_down(canvas, 200.0, 400.0)
+  tab.finger_move(canvas, 200.0, 500.0)
+  tab.finger_up()
+
+  tab.press_in("Step back", "enter")
+  wait(200ms)
+  expect tab.is_visible("Back to the top") and tab.is_visible("The pen's fence")
+  expect List.filled_by(3, row => coats_in_row(tab, row - 1, 9))
+    == ["         ", "..RB.R.BR", "..G..RB.R"]
+}
+
+test "returning finds the top, for someone who hadn't scrolled or has started over" {
+  set_time_limit(120s)
+  (tab, starts_over) = (open_tall_heap(), each(false, true))
+  if starts_over { tab.scroll_by(css("canvas"), 0.0, 5000.0) }
+  tab.click("Step back")
+  if starts_over { tab.click("Start over") }
+  tab.click("Stampede")
+  wait(4s)
+  tab.click("Step back")
+  wait(200ms)
+  expect shows_the_awning(tab) and not shows_the_first_rows(tab)
+  expect not tab.is_visible("Back to the top")
+}
+
+test "a wide pen that comes and goes while stepped back doesn't lose the place" {
+  set_time_limit(120s)
+  tab = open_paused("/")
+  stampede_for(tab, 5s)
+  tab.scroll_by(css("canvas"), 0.0, 5000.0)
+  for button in ["Step back", "Dead heat", "Awning", "Step back"] {
+    tab.click(button)
+    wait(1400ms)
+  }
+
+  expect tab.is_visible("Back to the top") and coats_in_row(tab, 0, 9) == "..RB.R.BR"
 }

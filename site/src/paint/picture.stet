@@ -17,7 +17,13 @@ import ./sheep { paint_sheep }
 import ./shops { paint_shops }
 import ./sky { paint_lane, paint_sky }
 
-pub fn paint_picture(canvas: HTMLCanvasElement, night: Night, shot: Shot, ribbons: [Ribbon], has_hint: Bool) {
+pub fn paint_picture(
+  canvas: HTMLCanvasElement,
+  night: Night,
+  shot: Shot,
+  ribbons: [Ribbon],
+  has_hint: Bool,
+) {
   brush = brush_for(canvas, shot.stage) else return
   paint_sky(brush, night, shot)
   poses = Keeper.all.map(keeper => (keeper, pose_of(night, ribbons, keeper)))
@@ -41,7 +47,7 @@ fn paint_ribbons(brush: Brush, shot: Shot, ribbons: [Ribbon]) {
 }
 
 // Gives the canvas as many pixels as it covers on the screen, and a brush that works in units.
-fn brush_for(canvas: HTMLCanvasElement, stage: Stage) -> Brush? {
+pub fn brush_for(canvas: HTMLCanvasElement, stage: Stage) -> Brush? {
   density = stage.scale * window.device_pixel_ratio
   (across, down) = ((stage.width * density).round(), (stage.height * density).round())
   if F64(canvas.width) != across { canvas.width = across }

@@ -8,7 +8,7 @@ import ../scene/watching { Screen }
 
 with test_tabs
 
-fn coat_by_arithmetic(sign: Sign, number: Int) -> Str {
+pub fn coat_by_arithmetic(sign: Sign, number: Int) -> Str {
   match (number % sign.counts.baker, number % sign.counts.barber) {
     (0, 0) => "G"
     (0, _) => "R"

@@ -156,8 +156,7 @@ test "ribbons can be read all the way down to sheep 1, clear of the button and t
     for pixels in [20.0, 50.0, 50.0, 5000.0] {
       tab.scroll_by(css("canvas"), 0.0, pixels)
       wait(200ms)
-      shot =
-        Shot(shot.stage, night, lookout: shot.lookout_after(night, -pixels / shot.stage.scale))
+      shot = Shot(shot.stage, night, lookout: shot.lookout_after(night, -pixels / shot.stage.scale))
       expect read_ribbons_at(tab, it => placing_of(it, shot)) == boasts.map(it => it.words)
       for boast in boasts {
         expect not box_of_words(boast, shot).overlaps(tab.bounding_box("Back to the top"))

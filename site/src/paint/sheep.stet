@@ -15,16 +15,16 @@ import ./stamps { Bounds, centered, stamp }
 const fleece_cuts = 3
 const room_for_number = 70.0
 
-data Wool { base: Text, light: Text, dark: Text }
+pub data Wool { base: Text, light: Text, dark: Text }
 
-table wool_of(coat: Coat) -> Wool {
+pub table wool_of(coat: Coat) -> Wool {
   :white => Wool { base: "#ece6e2", light: "#fffdf8", dark: "#b5adc4" }
   :red   => Wool { base: colors.red, light: "#f76f5c", dark: "#9a2230" }
   :blue  => Wool { base: colors.blue, light: "#5f9df5", dark: "#1e449c" }
   :gold  => Wool { base: colors.gold, light: "#ffee9c", dark: "#bf7c12" }
 }
 
-table inks_of(coat: Coat) -> Inks {
+pub table inks_of(coat: Coat) -> Inks {
   :white => Inks { face: "#57496e", streak: "#9b90ad", shadow: "#c6bdcc" }
   :red   => Inks { face: cream, streak: "#f2a490", shadow: "#67111f" }
   :blue  => Inks { face: cream, streak: "#a5c3f0", shadow: "#102660" }
@@ -91,7 +91,7 @@ fn paint_number(brush: Brush, number: Str, coat: Coat) {
   })
 }
 
-fn paint_fleece(brush: Brush, coat: Coat, cut: Int) {
+pub fn paint_fleece(brush: Brush, coat: Coat, cut: Int) {
   (wool, outline) = (wool_of(coat), fleece_outline(cut))
   brush.line(ink, 4.0, outline)
   brush.fill(wool.dark, outline)

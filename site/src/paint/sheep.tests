@@ -25,8 +25,8 @@ const dotted_digits = [
 ]
 
 // Where those points are, from the middle of a digit's foot.
-const dot_xs = [-7.0, 1.0, 6.0]
-const dot_ys = [-31.0, -27.0, -20.0, -17.0, -11.0, -8.0, 0.0]
+pub const dot_xs = [-7.0, 1.0, 6.0]
+pub const dot_ys = [-31.0, -27.0, -20.0, -17.0, -11.0, -8.0, 0.0]
 
 fn dots_of(digit: Int) -> Text {
   dotted_digits.map(row => row[4 * digit..4 * digit + 3]).join("")
@@ -50,7 +50,11 @@ fn digit_like(dots: Str) -> Text {
   "?"
 }
 
-fn is_ink(color: test_tabs.TestColor, coat: Str) -> Bool {
+pub fn nearest_digit(dots: Str) -> Int {
+  List.filled_by(10, digit => digit).sorted_by(digit => differences(dots, dots_of(digit)))[0]
+}
+
+pub fn is_ink(color: test_tabs.TestColor, coat: Str) -> Bool {
   match coat {
     "R" => color.g > 140
     "B" => color.r > 130

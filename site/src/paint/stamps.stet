@@ -16,13 +16,19 @@ pub fn forget_stamps() { @pictures = Map() }
 
 // Draws the picture called `name`, which has to say everything that `paint` depends on.
 pub fn stamp(brush: Brush, name: Str, bounds: Bounds, paint: fn(Brush)) {
+  picture = picture_of(brush, name, bounds, paint)
+  brush.context.draw_image(picture, bounds.left, bounds.top, bounds.width, bounds.height)
+}
+
+// The picture that `stamp` would draw, for a caller that has many copies to make.
+pub fn picture_of(brush: Brush, name: Str, bounds: Bounds, paint: fn(Brush)) -> HTMLCanvasElement {
   if brush.density != @painted_density {
     forget_stamps()
     @painted_density = brush.density
   }
 
   if not @pictures.has(name) { @pictures[name] = new_picture(brush.density, bounds, paint) }
-  brush.context.draw_image(@pictures[name], bounds.left, bounds.top, bounds.width, bounds.height)
+  @pictures[name]
 }
 
 fn new_picture(density: F64, bounds: Bounds, paint: fn(Brush)) -> HTMLCanvasElement {

@@ -143,7 +143,12 @@ const arcs_in_front_of_the_shops = [
 ]
 
 fn arc_of(number: Number, shot: Shot) -> (Point, Point) {
-  arcs = if shot.stage.is_upright { arcs_in_front_of_the_shops[..] } else { arcs_beside_the_shops[..] }
+  arcs = if shot.stage.is_upright {
+    arcs_in_front_of_the_shops[..]
+  } else {
+    arcs_beside_the_shops[..]
+  }
+
   arcs[number % arcs.size]
 }
 

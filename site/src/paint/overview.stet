@@ -1,0 +1,38 @@
+// Paints a frame for a visitor who has stepped back.
+import browser
+import ../rules/night { Night }
+import ../scene/hanging { Hanging }
+import ../scene/overview { Overview }
+import ../scene/shot { Shot }
+import ../scene/stage { Stage }
+import ./brush { Brush, rectangle }
+import ./colors { gold, ink, wood }
+import ./miniatures { paint_miniatures }
+import ./picture { brush_for }
+import ./sky { paint_sky }
+
+pub fn paint_overview(canvas: HTMLCanvasElement, night: Night, stage: Stage) {
+  brush = brush_for(canvas, stage) else return
+  whole = Overview(stage, night)
+  paint_sky(brush, night, Shot(stage, night, lookout: 0.0))
+  for layer in whole.layers {
+    brush.at(0.0, 0.0, () => {
+      brush.fade(layer.share)
+      paint_boards(brush, layer.hanging)
+    })
+  }
+
+  paint_miniatures(brush, whole.figures(night), whole.goal.sheep_width(), stage.scale)
+}
+
+pub fn paint_boards(brush: Brush, hung: Hanging) {
+  for frame in hung.frames() {
+    brush.block("#3a2f57", frame.left, frame.top, frame.width, frame.height)
+    for (color, depth, thickness) in [(ink, 7.0, 14.0), (wood, 7.0, 10.0), (gold, 12.5, 3.0)] {
+      inset = depth * hung.scale
+      (across, down) = (frame.width - 2.0 * inset, frame.height - 2.0 * inset)
+      outline = rectangle(frame.left + inset, frame.top + inset, across, down)
+      brush.line(color, thickness * hung.scale, outline)
+    }
+  }
+}

@@ -1,0 +1,137 @@
+// Reads the whole sign back from the canvas.
+import test_tabs { BrowserTab, css, wait }
+import ../looking { coat_at, color_on, letter_for, open_paused, stage_of, stampede_for, tally_of }
+import ../rules/pattern { Sign }
+import ../rules/pen { Width }
+import ../scene/figures { Figure }
+import ./picture { coat_by_arithmetic }
+import ./sheep { dot_xs, dot_ys, is_ink, nearest_digit }
+
+with test_tabs
+
+// Where to look for each of the thousand. What's there has to be read from the canvas.
+fn places_on(tab: BrowserTab, width: Width) -> List<Figure> {
+  night = Night(Sign(2, 2, width), head_start: 1000)
+  Overview(stage_of(tab), night).figures(night)
+}
+
+// A letter for each place in counting order, up to the last that has a sheep in it.
+pub fn coats_on_boards(tab: BrowserTab, width: Width) -> Text {
+  stage = stage_of(tab)
+  places_on(tab, width)
+    .map(place => {
+      // A sheep without numerals has a larger face, and bare wool in their place.
+      y = if place.width * stage.scale < 16.0 { 0.0 } else { -21.0 }
+      letter_for(color_on(tab, stage, place, -16.0, y))
+    })
+    .join("")
+    .trim_end()
+}
+
+pub fn coats_up_to(count: Int, sign: Sign) -> Text {
+  List.filled_by(count, i => coat_by_arithmetic(sign, i + 1)).join("")
+}
+
+fn has_numerals(tab: BrowserTab, stage: Stage, place: Figure) -> Bool {
+  coat = coat_at(tab, stage, place)
+  List
+    .filled_by(40, i => (F64(i % 8) * 4.0 - 18.0, F64(i / 8) * 4.0))
+    .any(((x, y)) => is_ink(color_on(tab, stage, place, x, y), coat))
+}
+
+// This needs three of the canvas's pixels to each of the page's.
+fn read_small_number(tab: BrowserTab, stage: Stage, place: Figure) -> Text {
+  (coat, size) = (coat_at(tab, stage, place), "{place.number}".size)
+  pixels = 3.0 * stage.scale * place.width
+  step = (0.265 * pixels).round() / pixels * 100.0 * (if size == 4 { 0.85 } else { 1.0 })
+  var number = ""
+  for i in 0..size {
+    middle = (F64(i) + 0.5 - F64(size) / 2.0) * step - 4.0
+    var dots = ""
+    for y in dot_ys {
+      for x in dot_xs {
+        color = color_on(tab, stage, place, middle + x * step / 23.0, 6.0 + (y + 16.0) * 1.135)
+        dots.add(if is_ink(color, coat) { "#" } else { "." })
+      }
+    }
+
+    number.add("{nearest_digit(dots)}")
+  }
+
+  number
+}
+
+fn step_back_at_dawn(address: Str, across: Int, down: Int) -> BrowserTab {
+  tab = open_paused(address)
+  stampede_for(tab, Duration.from_ms((1000 - tally_of(tab)) * 1000 / 14 + 200))
+  expect tab.texts(css(".tally")) == ["Asleep at last"]
+  tab.resize(across, down)
+  tab.click("Step back")
+  wait(400ms)
+  tab
+}
+
+test "the zigzags show at dawn on a low laptop, with a number on every sheep" {
+  set_time_limit(240s)
+  tab = step_back_at_dawn("/?baker=6&barber=7&pen=13", 1366, 650)
+  (stage, places, coats) = (stage_of(tab), places_on(tab, 13), coats_on_boards(tab, 13))
+  expect coats == coats_up_to(1000, Sign(6, 7, 13))
+  expect "RBG.".bytes.map(letter => coats.bytes.count(it => it == letter)) == [143, 119, 23, 715]
+  expect places.filter(it => not has_numerals(tab, stage, it)).map(it => it.number) == []
+
+  tab.resize(1366, 650, pixel_ratio: 3.0)
+  wait(400ms)
+  for number in List.filled_by(28, i => 1 + 37 * i) + List.filled_by(23, i => 42 + 42 * i) {
+    expect read_small_number(tab, stage, places[number - 1]) == "{number}"
+  }
+}
+
+test "a pen of 2 shows all thousand on a phone" {
+  set_time_limit(240s)
+  tab = step_back_at_dawn("/?pen=2", 390, 800)
+  expect coats_on_boards(tab, 2) == coats_up_to(1000, Sign(3, 4, 2))
+}
+
+test "sheep 37 appears on top of 28 when the tally says 37, and no sooner" {
+  set_time_limit(120s)
+  tab = open_paused("/")
+  tab.click("Step back")
+  places = places_on(tab, 9)
+  expect places[36].at.x == places[27].at.x and places[36].at.y < places[27].at.y
+  tab.click("Amble")
+  for (time, tally) in [(200ms, 36), (1790ms, 36), (20ms, 37)] {
+    wait(time)
+    expect tally_of(tab) == tally
+    expect coats_on_boards(tab, 9) == coats_up_to(tally, Sign(3, 4, 9))
+  }
+}
+
+test "after two quick nudges at dawn, the sheep travel to boards that are 8 wide" {
+  set_time_limit(240s)
+  tab = step_back_at_dawn("/?pen=10", 1366, 650)
+  stage = stage_of(tab)
+  var night = Night(Sign(3, 4, 10), head_start: 1000)
+  for (width, tenths) in [(9, 5), (8, 13)] {
+    tab.click("Decrease the pen's width")
+    night.set_sign(Sign(3, 4, width))
+    for _ in 0..tenths {
+      wait(100ms)
+      night.advance(100, none)
+
+      // Each is painted where it has got to, unless one with a lower number is in front of it.
+      flock = Overview(stage, night).figures(night)
+      in_the_open = flock.filter(it => {
+        flock[..it.number - 1].all(other => other.at.distance_to(it.at) > 0.95 * it.width)
+      })
+
+      for figure in in_the_open {
+        expect coat_at(tab, stage, figure) == coat_by_arithmetic(night.sign(), figure.number)
+        expect has_numerals(tab, stage, figure)
+      }
+
+      expect in_the_open.size >= 3
+    }
+  }
+
+  expect coats_on_boards(tab, 8) == coats_up_to(1000, Sign(3, 4, 8))
+}
