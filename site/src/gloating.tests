@@ -1,27 +1,47 @@
 // Who gloats, going by the ribbons, the keepers' faces and what a screen reader is told.
 import test_tabs { BrowserTab, css, wait }
 import ./looking { coats_in_row, open_paused, sharpen, stage_of, tally_of, wait_for_tally }
-import ./paint/ribbons { read_ribbons }
+import ./paint/overview { coats_on_boards, step_back_at_dawn }
+import ./paint/ribbons { read_ribbons, read_ribbons_at }
 import ./rules/counts { Keeper }
+import ./rules/motion { Point }
+import ./scene/flying { between_the_portraits, portrait_at, ribbon_strip }
 import ./scene/poses { Attitude }
 
 with test_tabs
 
-// Tells a waking face by the white of an eye, and by how far the mouth is open.
-fn read_face(tab: BrowserTab, keeper: Keeper) -> Attitude {
+// Tells a face by the white of an eye, and by how far the mouth is open. A sleeper's lamp is out.
+fn read_face(tab: BrowserTab, at: Point, size: F64) -> Attitude {
   stage = stage_of(tab)
-  colors = [(-13.5, -6.0), (-1.6, 23.0), (0.0, 27.0)].map(((across, down)) => {
-    (x, y) = (stage.shop_x(keeper) - 14.0 + across, stage.lane_y - 116.0 + down)
+  colors = [(-13.5, -6.0), (-1.6, 23.0), (0.0, 27.0), (38.0, -30.0)].map(((across, down)) => {
+    (x, y) = (at.x + size * across, at.y + size * down)
     tab.color_at(css("canvas"), x * stage.scale, y * stage.scale)
   })
 
+  if colors[3].b > colors[3].r + 40 { return :asleep }
   if colors[0].b < 220 { return :gloating }
   if colors[1].g > 80 { return :sulking }
   if colors[2].g > 80 { :counting } else { :aghast }
 }
 
 fn read_faces(tab: BrowserTab) -> (Attitude, Attitude) {
-  (read_face(tab, :baker), read_face(tab, :barber))
+  stage = stage_of(tab)
+  faces = Keeper.all.map(keeper => {
+    read_face(tab, Point { x: stage.shop_x(keeper) - 14.0, y: stage.lane_y - 116.0 }, 1.0)
+  })
+
+  (faces[0], faces[1])
+}
+
+// The faces and the ribbons, for someone who has stepped back.
+fn read_from_afar(tab: BrowserTab) -> (List<Attitude>, List<Text>) {
+  stage = stage_of(tab)
+  faces = Keeper.all.map(keeper => {
+    at = portrait_at(keeper, stage)
+    read_face(tab, Point { ..at, y: at.y + 10.0 }, 0.88)
+  })
+
+  (faces, read_ribbons_at(tab, boast => between_the_portraits(boast, stage)))
 }
 
 fn announced(tab: BrowserTab) -> List<Text> { tab.texts(css("[role=status] p")) }
@@ -113,4 +133,54 @@ test "new numbers are judged at once by the new places, and the captions don't w
   expect read_ribbons(tab) == ["Not a hair out of place!"]
   wait(400ms)
   expect coats_in_row(tab, 1, 8) == "R..G..  "
+}
+
+test "stepped back, the faces and ribbons follow the usual rules" {
+  set_time_limit(240s)
+  (tab, (across, down)) = (open_paused("/"), each((1366, 650), (390, 800)))
+  tab.click("Step back")
+  tab.resize(across, down, pixel_ratio: 3.0)
+  wait(400ms)
+  expect read_from_afar(tab) == ([:gloating, :sulking], ["Straight as a baguette!"])
+  tab.click("Decrease the pen's width")
+  wait(1s)
+  expect read_from_afar(tab) == ([:sulking, :gloating], ["Not a hair out of place!"])
+  tab.click("Dead heat")
+  wait(1s)
+  expect read_from_afar(tab)
+    == ([:gloating, :gloating], ["Mine are straighter!", "Stop splitting hairs!"])
+}
+
+test "stepped back at dawn, both are asleep, and the barber gloats in his sleep" {
+  set_time_limit(240s)
+  tab = step_back_at_dawn("/?pen=10", 1280, 800)
+  sharpen(tab)
+  expect read_from_afar(tab) == ([:asleep, :asleep], [])
+  for time in [500ms, 1300ms] {
+    tab.click("Decrease the pen's width")
+    wait(time)
+  }
+
+  expect read_from_afar(tab) == ([:asleep, :asleep], ["Not a hair out of place!"])
+}
+
+test "starting over while stepped back empties the boards, and the ribbon falls clear of them" {
+  set_time_limit(120s)
+  tab = open_paused("/")
+  tab.click("Amble")
+  tab.click("Step back")
+  sharpen(tab)
+  tab.click("Start over")
+  for _ in 0..4 {
+    wait(200ms)
+    expect read_from_afar(tab).0 == [:aghast, :counting]
+    for x in 400..900 by 10 {
+      color = tab.color_at(css("canvas"), F64(x), ribbon_strip + 1.0)
+      expect color.r < 2 * color.g
+    }
+  }
+
+  wait(200ms)
+  expect tab.attribute("Step back", "aria-pressed") == "true" and coats_on_boards(tab, 9) == ""
+  expect read_from_afar(tab) == ([:counting, :counting], [])
 }

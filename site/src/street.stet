@@ -24,7 +24,7 @@ fn animate(canvas: HTMLCanvasElement) {
   var last_frame = (await Window.next_frame()).round()
   loop {
     if state.is_stepped_back {
-      paint_overview(canvas, state.night, state.stage)
+      paint_overview(canvas, state.night, state.stage, state.ribbons)
     } else {
       paint_picture(canvas, state.night, state.shot, state.ribbons, not handle.has_been_used)
     }

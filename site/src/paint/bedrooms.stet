@@ -17,13 +17,24 @@ pub fn paint_bedroom(brush: Brush, shot: Shot, keeper: Keeper, pose: Pose, secon
   is_lit = pose.attitude != :asleep
   brush.at(shot.stage.shop_x(keeper), shot.lane_y, () => {
     stamp(brush, "{keeper.name}'s attic {is_lit}", house, it => paint_attic(it, keeper, is_lit))
-    brush.at(-14.0, -116.0, turn: head_tilt(pose, seconds), () => {
-      stamp(brush, "{keeper.name} {pose.attitude.name}", centered(130.0, 140.0), it => {
-        paint_head(it, keeper, pose.attitude)
-      })
-    })
-
+    brush.at(-14.0, -116.0, () => paint_tilted_head(brush, keeper, pose, seconds))
     if is_lit { paint_tally(brush, keeper, pose) } else { paint_snores(brush, seconds) }
+  })
+}
+
+// Just a keeper's face, in a round window that's 100 across. The origin is at its middle.
+pub fn paint_portrait(brush: Brush, keeper: Keeper, pose: Pose, seconds: F64) {
+  is_lit = pose.attitude != :asleep
+  brush.dot(if is_lit { lamplight } else { "#6f64a8" }, 0.0, 0.0, 46.0)
+  brush.rod(paint_of(keeper), 5.0, circle(0.0, 0.0, 46.0))
+  brush.at(0.0, 10.0, scale: 0.88, () => paint_tilted_head(brush, keeper, pose, seconds))
+  if not is_lit { brush.at(18.0, 70.0, scale: 0.55, () => paint_snores(brush, seconds)) }
+}
+
+fn paint_tilted_head(brush: Brush, keeper: Keeper, pose: Pose, seconds: F64) {
+  brush.context.rotate(head_tilt(pose, seconds))
+  stamp(brush, "{keeper.name} {pose.attitude.name}", centered(130.0, 140.0), it => {
+    paint_head(it, keeper, pose.attitude)
   })
 }
 

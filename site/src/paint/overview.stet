@@ -1,17 +1,23 @@
 // Paints a frame for a visitor who has stepped back.
 import browser
+import ../rules/counts { Keeper }
 import ../rules/night { Night }
+import ../scene/boasts { Ribbon }
+import ../scene/flying { between_the_portraits, portrait_at, ribbon_strip }
 import ../scene/hanging { Hanging }
 import ../scene/overview { Overview }
+import ../scene/poses { pose_of }
 import ../scene/shot { Shot }
 import ../scene/stage { Stage }
+import ./bedrooms { paint_portrait }
 import ./brush { Brush, rectangle }
 import ./colors { gold, ink, wood }
 import ./miniatures { paint_miniatures }
 import ./picture { brush_for }
+import ./ribbons { paint_ribbon }
 import ./sky { paint_sky }
 
-pub fn paint_overview(canvas: HTMLCanvasElement, night: Night, stage: Stage) {
+pub fn paint_overview(canvas: HTMLCanvasElement, night: Night, stage: Stage, ribbons: [Ribbon]) {
   brush = brush_for(canvas, stage) else return
   whole = Overview(stage, night)
   paint_sky(brush, night, Shot(stage, night, lookout: 0.0))
@@ -23,6 +29,20 @@ pub fn paint_overview(canvas: HTMLCanvasElement, night: Night, stage: Stage) {
   }
 
   paint_miniatures(brush, whole.figures(night), whole.goal.sheep_width(), stage.scale)
+  paint_keepers(brush, night, stage, ribbons)
+}
+
+fn paint_keepers(brush: Brush, night: Night, stage: Stage, ribbons: [Ribbon]) {
+  brush.at(0.0, 0.0, () => {
+    // A spoiled ribbon drops out of sight before it gets to the boards.
+    brush.clip(rectangle(0.0, 0.0, stage.width, ribbon_strip - 1.0))
+    for ribbon in ribbons { paint_ribbon(brush, ribbon, between_the_portraits(ribbon.boast, stage)) }
+  })
+
+  for keeper in Keeper.all {
+    (at, pose) = (portrait_at(keeper, stage), pose_of(night, ribbons, keeper))
+    brush.at(at.x, at.y, () => paint_portrait(brush, keeper, pose, night.seconds()))
+  }
 }
 
 pub fn paint_boards(brush: Brush, hung: Hanging) {

@@ -61,7 +61,7 @@ fn read_small_number(tab: BrowserTab, stage: Stage, place: Figure) -> Text {
   number
 }
 
-fn step_back_at_dawn(address: Str, across: Int, down: Int) -> BrowserTab {
+pub fn step_back_at_dawn(address: Str, across: Int, down: Int) -> BrowserTab {
   tab = open_paused(address)
   stampede_for(tab, Duration.from_ms((1000 - tally_of(tab)) * 1000 / 14 + 200))
   expect tab.texts(css(".tally")) == ["Asleep at last"]

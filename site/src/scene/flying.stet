@@ -1,9 +1,11 @@
 // Where the ribbons fly.
+import ../rules/counts { Keeper }
 import ../rules/motion { Point, mix }
 import ./boasts { Boast }
 import ./shot { Shot }
+import ./stage { Stage }
 
-// For someone who has scrolled down, the ribbons keep to this much of the top of the picture.
+// Scrolled down or stepped back, the ribbons keep to this much of the top of the picture.
 pub const ribbon_strip = 112.0
 
 // How far the view scrolls while the ribbons move there.
@@ -15,7 +17,7 @@ pub data Placing { at: Point, size: F64 }
 pub fn placing_of(boast: Boast, shot: Shot) -> Placing {
   stage = shot.stage
   x = stage.street_left + (if stage.is_upright { 270.0 } else { 225.0 })
-  (from, to) = (over_the_pen(boast, shot), in_the_strip(boast, x, 0.72))
+  (from, to) = (over_the_pen(boast, shot), in_the_strip(boast, x))
   share = min((stage.lane_y - shot.lane_y) / perching_distance, 1.0)
   Placing {
     at: Point { x: mix(from.at.x, to.at.x, share), y: mix(from.at.y, to.at.y, share) },
@@ -40,9 +42,21 @@ fn over_the_pen(boast: Boast, shot: Shot) -> Placing {
   }
 }
 
-fn in_the_strip(boast: Boast, x: F64, size: F64) -> Placing {
+fn in_the_strip(boast: Boast, x: F64) -> Placing {
   y = if not boast.is_tied { 46.0 } else if boast.keeper == :baker { 27.0 } else { 73.0 }
-  Placing { at: Point { x, y }, size }
+  Placing { at: Point { x, y }, size: 0.72 }
+}
+
+// For someone who has stepped back, the keepers are in the strip, with their ribbons between them.
+pub fn portrait_at(keeper: Keeper, stage: Stage) -> Point {
+  reach = if stage.is_upright { 214.0 } else { 360.0 }
+  Point { x: stage.width / 2.0 + (if keeper == :baker { -reach } else { reach }), y: 56.0 }
+}
+
+pub fn between_the_portraits(boast: Boast, stage: Stage) -> Placing {
+  y = if not boast.is_tied { 40.0 } else if boast.keeper == :baker { 26.0 } else { 69.0 }
+  size = if boast.is_tied { 0.64 } else if stage.is_upright { 0.58 } else { 1.0 }
+  Placing { at: Point { x: stage.width / 2.0, y }, size }
 }
 
 // The top of the fence's knob. It stays in the picture, and below any ribbon that's over the pen.
