@@ -210,7 +210,7 @@ fn lodger(night: Night, shot: Shot, sheep: Sheep, at: Point) -> Figure {
 }
 
 // `load` is how many sheep are on top of this one. Some put up with more than others do.
-fn resting_mood(number: Number, coat: Coat, load: Int) -> Mood {
+pub fn resting_mood(number: Number, coat: Coat, load: Int) -> Mood {
   if coat == :gold { return :smug }
   temper = quirk(number, 6)
   if F64(load) < mix(2.0, 8.0, quirk(number, 7)) {

@@ -9,13 +9,13 @@ pub data Area { left: F64, top: F64, width: F64, height: F64 }
 pub data Hanging { boards: Boards, corner: Point, scale: F64 }
 
 // Of the cuts that give the largest sheep, this takes the one with the fewest boards.
-pub fn Hanging.new(width: Width, count: Number, room: Area) -> Hanging {
+pub fn Hanging.new(width: Width, count: Number, room: Area, widest_sheep: F64? = none) -> Hanging {
   claim result.boards.width == width and result.boards.count == count
 
   rows = count.ceil_div(width)
-  var best = hang(Boards { width, count, rows_each: rows }, room)
+  var best = hang(Boards { width, count, rows_each: rows }, room, widest_sheep)
   for pieces in 2..=rows {
-    other = hang(Boards { width, count, rows_each: rows.ceil_div(pieces) }, room)
+    other = hang(Boards { width, count, rows_each: rows.ceil_div(pieces) }, room, widest_sheep)
     if other.scale > best.scale { best = other }
 
     // The boards have filled the room from side to side, so more would be smaller still.
@@ -25,9 +25,10 @@ pub fn Hanging.new(width: Width, count: Number, room: Area) -> Hanging {
   best
 }
 
-fn hang(cut: Boards, room: Area) -> Hanging {
+pub fn hang(cut: Boards, room: Area, widest_sheep: F64?) -> Hanging {
   outline = cut.outline()
-  scale = min(room.width / F64(outline.right), room.height / F64(outline.top))
+  var scale = min(room.width / F64(outline.right), room.height / F64(outline.top))
+  if widest_sheep is some(limit) { scale = min(scale, limit / F64(sheep_across)) }
   x = room.left + (room.width - scale * F64(outline.right)) / 2.0
   Hanging { boards: cut, corner: Point { x, y: room.top + room.height }, scale }
 }

@@ -29,6 +29,6 @@ test "the boards fit their room, and no other cut has larger sheep" (
   }
 
   for rows_each in 1..=count {
-    expect hang(Boards { width, count, rows_each }, room).scale <= hung.scale
+    expect hang(Boards { width, count, rows_each }, room, none).scale <= hung.scale
   }
 }
