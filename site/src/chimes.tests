@@ -59,3 +59,25 @@ test "at any pace and frame rate, the page plays each landing's coat once, while
   tab.click("Sound")
   expect heard_during(() => wait(2s)).is_empty()
 }
+
+// The tally, the boasts and the notes, five times a second, with one of these presses before each.
+fn night_with(presses: [Str]) -> List<(Int, List<Text>, List<F64>)> {
+  tab = open_street()
+  tab.resize(375, 600)
+  for button in ["Sound", "Stampede", "Start over"] { tab.click(button) }
+  moments = List.filled_by(20, i => {
+    if not presses.is_empty() { tab.press_in(presses[i % presses.size], "space") }
+    if i == 12 { tab.click("Decrease the pen's width") }
+    heard = heard_during(() => wait(200ms))
+    (tally_of(tab), tab.texts(css("[role=status] p")), heard)
+  })
+
+  expect tab.downloads().is_empty() == presses.is_empty()
+  tab.close()
+  moments
+}
+
+test "stepping back, returning and saving change no landing, boast or note" {
+  set_time_limit(120s)
+  expect night_with([]) == night_with(["Step back", "Save"])
+}

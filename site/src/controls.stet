@@ -6,6 +6,7 @@ import ./rules/counts { Keeper, highest_count, lowest_count }
 import ./rules/night { Pace }
 import ./rules/pen { flock_size, narrowest, widest }
 import ./rules/samples { Sample }
+import ./saving
 import ./state
 
 pub view Controls() {
@@ -123,5 +124,8 @@ view Playback() {
     <button aria-pressed={state.is_stepped_back} on.click={state.toggle_stepping_back()}>
       <Icon name={icons.zoom_out}/><span>"Step back"</span>
     </button>
+    <Button is_available={state.landed_count > 0} on.press={saving.save_sign()}>
+      <Icon name={icons.download}/><span>"Save"</span>
+    </Button>
   </div>
 }

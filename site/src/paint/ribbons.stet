@@ -32,7 +32,7 @@ pub fn paint_ribbon(brush: Brush, ribbon: Ribbon, placing: Placing) {
 
 fn half_length(boast: Boast) -> F64 { width_of(boast.words) / 2.0 + 26.0 }
 
-fn paint_boast(brush: Brush, boast: Boast) {
+pub fn paint_boast(brush: Brush, boast: Boast) {
   half = half_length(boast)
   for side in [-1.0, 1.0] {
     brush.at(side * half, arch * half * half, () => {

@@ -29,8 +29,8 @@ const all_boasts = [
   Boast { keeper: :barber, words: "Stop splitting hairs!", is_tied: true },
 ]
 
-// Where the brush comes down for each stroke of these words, from the middle of their ribbon.
-fn stroke_starts(words: Str) -> List<Point> {
+// Where the brush comes down for each stroke of these words, from the middle of their baseline.
+pub fn stroke_starts(words: Str, bend: F64) -> List<Point> {
   var starts = List<Point>(), left = -width_of(words) / 2.0
   for letter in words.chars {
     glyph = glyph_of(letter)
@@ -39,10 +39,7 @@ fn stroke_starts(words: Str) -> List<Point> {
       if part != "M" { continue }
       x = parts[i + 1].to_float() else panic("a stroke starts at a point")
       y = parts[i + 2].to_float() else panic("a stroke starts at a point")
-      starts.push(Point {
-        x: left + x - script.slant * y - 3.0,
-        y: y + arch * (left + x).powi(2) + 11.0,
-      })
+      starts.push(Point { x: left + x - script.slant * y, y: y + bend * (left + x).powi(2) })
     }
 
     left += glyph.width
@@ -53,7 +50,8 @@ fn stroke_starts(words: Str) -> List<Point> {
 
 // Whether every stroke of a boast has its gold. A ribbon sways, so this tries each angle.
 fn is_written(boast: Boast, placing: Placing, color_at: fn(F64, F64) -> TestColor) -> Bool {
-  (at, size, starts) = (placing.at, placing.size, stroke_starts(boast.words))
+  (at, size) = (placing.at, placing.size)
+  starts = stroke_starts(boast.words, arch).map(it => Point { x: it.x - 3.0, y: it.y + 11.0 })
   List.filled_by(13, i => 0.002 * F64(i - 6)).any(sway => {
     starts.all(start => {
       x = at.x + size * (start.x - sway * start.y)

@@ -63,11 +63,20 @@ pub fn is_ink(color: test_tabs.TestColor, coat: Str) -> Bool {
   }
 }
 
-// `layout` is the number that should be there. It only says where to look for each digit.
 fn read_number(tab: BrowserTab, stage: Stage, figure: Figure, layout: Str) -> Text {
-  coat = coat_at(tab, stage, figure)
+  dots_on(coat_at(tab, stage, figure), layout, (x, y) => color_on(tab, stage, figure, x, y))
+    .map(dots => digit_like(dots))
+    .join("")
+}
+
+// `layout` is the number that should be there. It only says where to look for each digit.
+pub fn dots_on(
+  coat: Str,
+  layout: Str,
+  color_at: fn(F64, F64) -> test_tabs.TestColor,
+) -> List<Text> {
   squeeze = min(70.0 / width_of(layout), 1.2)
-  var number = "", left = -width_of(layout) / 2.0
+  var digits = List<Text>(), left = -width_of(layout) / 2.0
   for letter in layout.chars {
     middle = left + width_of("{letter}") / 2.0 - 2.0
     var dots = ""
@@ -75,15 +84,15 @@ fn read_number(tab: BrowserTab, stage: Stage, figure: Figure, layout: Str) -> Te
       for x in dot_xs {
         across = -10.0 + squeeze * (middle + x - numerals.slant * y)
         down = 6.0 + (squeeze + 1.0) / 2.0 * (15.0 + y)
-        dots.add(if is_ink(color_on(tab, stage, figure, across, down), coat) { "#" } else { "." })
+        dots.add(if is_ink(color_at(across, down), coat) { "#" } else { "." })
       }
     }
 
-    number.add(digit_like(dots))
+    digits.push(dots)
     left += width_of("{letter}")
   }
 
-  number
+  digits
 }
 
 // Expects a row of sheep to wear these numbers, from left to right.
