@@ -7,6 +7,7 @@ import ./paint/overview { paint_overview }
 import ./paint/picture { paint_picture }
 import ./paint/stamps { forget_stamps }
 import ./rules/counts { Keeper }
+import ./saving
 import ./scene/boasts { boast_of }
 import ./scene/flying { ribbon_strip }
 import ./state
@@ -30,9 +31,15 @@ fn animate(canvas: HTMLCanvasElement) {
     }
 
     now = (await Window.next_frame()).round()
-    state.advance(u16((now - last_frame).to_int_clamped(0, longest_frame_ms)))
+    state.advance(time_between(last_frame, now))
     last_frame = now
   }
+}
+
+// A large poster holds up a frame too, but that mustn't hold up the night.
+fn time_between(last_frame: F64, now: F64) -> u16 {
+  longest = F64(longest_frame_ms) + max(saving.busy_until - last_frame, 0.0)
+  u16(min(now - last_frame, longest).to_int_clamped(0, u16.max_value()))
 }
 
 fn measure(canvas: HTMLCanvasElement) {
