@@ -8,7 +8,7 @@ It's a web page on a 2D canvas, written in Stet. Stet's pages are experimental, 
 only been tried in Chromium.
 
     stet run --watch    # serves the page, and needs Node 22.15 or later
-    stet test --scripts # the page tests need Chromium, and the script needs Python too
+    stet test --scripts # the page tests need Chromium, and the scripts need Python too
     stet prove
 
 ## How to use it
@@ -97,7 +97,7 @@ Two rules always hold:
   the start of the next row when that row is full. No two share a place.
 - As time passes, exactly as many sheep jump as the pace calls for, until the thousandth. None jumps
   in a pause. The page counts a frame as a quarter of a second at most, so the line waits in a hidden
-  tab, and slows down below four frames a second.
+  tab, and slows down below four frames a second. Time spent on a poster is added to that.
 - Sheep land in the order that they jumped. The tally counts just those that have landed, and
   neither time nor the fence lowers it. The night is over exactly when all thousand have landed.
 - A drag sets the width to the nearest whole number from 2 to 20. It leaves alone the counts, the
@@ -109,20 +109,29 @@ Two rules always hold:
 - A sheep in the heap is red if just the baker's count divides its number, blue if just the
   barber's does, gold if both do, and otherwise white. One in the line has a keeper's paint only
   once it has reached their brush.
-- A frame's list of sheep to paint has none twice, and gives each its right coat. It has the line
-  as far back as the picture's edge, all those in the air, and each landed one whose spot is in the
-  picture, at that spot.
+- The close view's list of sheep to paint has none twice, and gives each its right coat. It has the
+  line as far back as the picture's edge, all those in the air, and each landed one whose spot is in
+  the picture, at that spot.
 - A keeper gloats exactly when their sheep make unbroken columns, and at least one of those is two
   landed sheep high. So nobody gloats over a single row, and nobody has to wait for a third.
 - After each frame, just those keepers have a ribbon flying, and it has their current boast. That's
   the words for a tie exactly while both gloat.
 - Until dawn, a keeper is posed gloating exactly while they gloat. They sulk exactly while just their
   rival does, once any ribbon of their own has fallen.
+- The whole sign's list of sheep to paint, stepped back or saved, has each landed sheep once, in its
+  coat, and no other. On a poster, or once the heap has settled, each is lying at its place.
+- However the boards are cut, sheep 1's place is at the first one's bottom left. Each other sheep's
+  is just right of the one before, or starts the next row, or the next board when that one is full.
+  Each has the column that it has in the pen, and is inside its board's frame. No two places
+  overlap, and the frames are at least a sheep's width apart.
+- The boards are cut for the current width: for the whole thousand on the screen, and for just the
+  landed sheep on a poster.
+- A poster is made from a still with the same three numbers, tally and gloaters as the night.
 
 **Where the proofs stop:** they're about values, in calls that don't panic. They begin after the
 browser's clock and pointer have been turned into milliseconds and sheep, and end at the sheep,
 ribbons and poses to paint. They take as given the paces, the length of a leap, where the brushes
-are, and where a place is on the screen. The ranges of the counts, the width and a sheep's number
+are, and where a place is on the screen or the poster. The ranges of the counts, the width and a sheep's number
 are in their types, and are checked at run time wherever the compiler can't see that they hold.
 
 **Only tested:**
@@ -140,6 +149,21 @@ are in their types, and are checked at run time wherever the compiler can't see 
   the middle of another scramble. Tests follow each one by the millisecond, for generated moves.
   - After any nudge of one sheep's width, each travels in small steps. A bigger move is faster.
   - One that's in the air stays in the picture, and lands in its new place.
+- Fitting the boards into the picture: that the sheep are as large as fits, wholly in view and below
+  the ribbons, at every width on five screens, and that a landing moves nobody.
+- Stepped back, no sheep teleports or leaves the picture. Tests follow each one fifty times a
+  second, for generated changes of width.
+- Painting the whole sign. Page tests read all thousand coats from the canvas on a laptop and a
+  phone. On the laptop they find ink on every sheep, and read the numbers of 50. They read the faces
+  and ribbons too, and check where returning leaves the view.
+- The poster's sizes, for every width and tally. Tests decode saved files of 12, 36 and 1000 sheep,
+  and read every coat, number and boast, and one's title and three numbers. A phone and the
+  stepped-back view give the same bytes.
+- Stepping back, returning and saving change no landing, boast or note, even if a poster takes
+  seconds to make (site/test/slow_save.py).
+- Ribbons can be read after a scroll, and "Drag the fence" stays above the heap and behind leapers.
+- At Stampede, under one in ten of the sheep in the air has over a fifth of its number behind
+  another that's in the air, on average. They all leave one spot, so a few still cross.
 - The view rises with the heap, and stays where it's scrolled to. Unless you've scrolled away, the
   following hold. Tests check them frame by frame, for generated paces, pauses and fence moves on
   five sizes of laptop and phone. A page test checks that the canvas really has those sizes.
@@ -150,7 +174,7 @@ are in their types, and are checked at run time wherever the compiler can't see 
 - A key, the wheel and a finger each scroll by the right distance at six scales, and the wheel works
   over everything in the picture.
 - No button drops the focus. Tests press each one 20 times by Enter and by Space, wait for dawn on
-  "Pause", and make "Back to the top" go in four ways.
+  "Pause", and make "Back to the top" go in five ways.
 - The picture keeps its size as the captions change, in windows from 321 to 1361 pixels wide. That's
   with the fonts of the machine that runs the tests, and a much wider font could still make it jump.
 - In a small or zoomed window, the picture keeps two fifths of each side.
@@ -169,11 +193,12 @@ but nothing listens to the tone itself.
 
 The page is under site/src.
 
-- rules/ has the arithmetic, the heap and most of the claims. It knows nothing of the page.
-- scene/ works out where everything is in a frame, also with plain functions.
+- rules/ has the arithmetic, the heap, the boards and most claims. It knows nothing of the page.
+- scene/ works out where everything is in a frame or a poster, also with plain functions.
 - paint/ draws that. The canvas uses no fonts: alphabet.stet has each character's brush strokes.
 - The files beside them have the state and the views.
 
 Of Stet's own parts, the page uses the look, icons, extra/gestures for scrolling, and the divider
 of extra/panes for the fence. It leaves extra/zoomable, because the heap keeps growing and only
-scrolls one way, and widgets/shortcuts, because each key belongs to the control that has the focus.
+scrolls one way, and stepping back rearranges it. It leaves widgets/shortcuts too, because each key
+belongs to the control that has the focus.

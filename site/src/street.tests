@@ -155,7 +155,8 @@ test "after Enter on Back to the top, the picture has the focus, and Down scroll
 test "however Back to the top goes, the picture gets the focus only if that button had it" {
   set_time_limit(240s)
   (button, canvas) = ("Back to the top", css("canvas"))
-  (holder, way) = (each(button, "Sound"), each("press", "wheel", "wider pen", "new night"))
+  holder = each(button, "Sound")
+  way = each("press", "wheel", "wider pen", "step back", "new night")
   tab = open_tall_heap()
   tab.scroll_by(canvas, 0.0, 5000.0)
   tab.focus(holder)
@@ -165,6 +166,7 @@ test "however Back to the top goes, the picture gets the focus only if that butt
     "press" => tab.fire_event(button, "click")
     "wheel" => tab.scroll_by(canvas, 0.0, -5000.0)
     "wider pen" => tab.fire_event("Dead heat", "click")
+    "step back" => tab.fire_event("Step back", "click")
     else => tab.fire_event("Start over", "click")
   }
 
