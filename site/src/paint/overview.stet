@@ -34,9 +34,9 @@ pub fn paint_overview(canvas: HTMLCanvasElement, night: Night, stage: Stage, rib
 
 fn paint_keepers(brush: Brush, night: Night, stage: Stage, ribbons: [Ribbon]) {
   brush.at(0.0, 0.0, () => {
-    // A spoiled ribbon drops out of sight before it gets to the boards.
+    // Not even the tail of a falling ribbon may reach the boards.
     brush.clip(rectangle(0.0, 0.0, stage.width, ribbon_strip - 1.0))
-    for ribbon in ribbons { paint_ribbon(brush, ribbon, between_the_portraits(ribbon.boast, stage)) }
+    for ribbon in ribbons { paint_ribbon(brush, ribbon, between_the_portraits(ribbon.boast, stage), drop: 45.0) }
   })
 
   for keeper in Keeper.all {

@@ -12,7 +12,8 @@ import ./stamps { centered, stamp }
 const arch = 0.00035
 const tail_length = 62.0
 
-pub fn paint_ribbon(brush: Brush, ribbon: Ribbon, placing: Placing) {
+// `drop` is how far it falls as it fades, once it's spoiled.
+pub fn paint_ribbon(brush: Brush, ribbon: Ribbon, placing: Placing, drop: F64 = 240.0) {
   (boast, at) = (ribbon.boast, placing.at)
 
   // A ribbon shrinks smoothly as the view scrolls, and a few pictures have to serve for that.
@@ -21,7 +22,7 @@ pub fn paint_ribbon(brush: Brush, ribbon: Ribbon, placing: Placing) {
   unfurled = reach * ease_out(progress(ribbon.flown_ms, unfurl_ms))
   fall = progress(ribbon.fallen_ms else 0, fall_ms).powi(2)
   sway = 0.012 * (F64(ribbon.flown_ms) / 600.0).sin()
-  brush.at(at.x, at.y + 240.0 * fall, scale: placing.size / size, turn: sway + 0.5 * fall, () => {
+  brush.at(at.x, at.y + drop * fall, scale: placing.size / size, turn: sway + drop / 480.0 * fall, () => {
     brush.fade(1.0 - fall)
     brush.clip(rectangle(-unfurled, -120.0, 2.0 * unfurled, 240.0))
     stamp(brush, "{boast.words} at {size}", centered(2.0 * reach, 150.0 * size), it => {
