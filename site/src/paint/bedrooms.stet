@@ -28,7 +28,9 @@ pub fn paint_portrait(brush: Brush, keeper: Keeper, pose: Pose, seconds: F64) {
   brush.dot(if is_lit { lamplight } else { "#6f64a8" }, 0.0, 0.0, 46.0)
   brush.rod(paint_of(keeper), 5.0, circle(0.0, 0.0, 46.0))
   brush.at(0.0, 10.0, scale: 0.88, () => paint_tilted_head(brush, keeper, pose, seconds))
-  if not is_lit { brush.at(18.0, 70.0, scale: 0.55, () => paint_snores(brush, seconds)) }
+  if not is_lit {
+    brush.at(18.0, 70.0, scale: 0.55, () => paint_snores(brush, seconds))
+  }
 }
 
 fn paint_tilted_head(brush: Brush, keeper: Keeper, pose: Pose, seconds: F64) {

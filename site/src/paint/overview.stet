@@ -36,7 +36,9 @@ fn paint_keepers(brush: Brush, night: Night, stage: Stage, ribbons: [Ribbon]) {
   brush.at(0.0, 0.0, () => {
     // Not even the tail of a falling ribbon may reach the boards.
     brush.clip(rectangle(0.0, 0.0, stage.width, ribbon_strip - 1.0))
-    for ribbon in ribbons { paint_ribbon(brush, ribbon, between_the_portraits(ribbon.boast, stage), drop: 45.0) }
+    for ribbon in ribbons {
+      paint_ribbon(brush, ribbon, between_the_portraits(ribbon.boast, stage), drop: 45.0)
+    }
   })
 
   for keeper in Keeper.all {

@@ -31,7 +31,12 @@ pub fn paint_poster(sheet: Poster) -> HTMLCanvasElement {
   brush.at(stage.width / 2.0, 0.0, () => paint_heading(brush, night.sign()))
   for keeper in Keeper.all {
     x = if keeper == :baker { 230.0 } else { stage.width - 230.0 }
-    brush.at(x, 236.0, scale: 1.4, () => paint_portrait(brush, keeper, pose_of(night, [], keeper), 0.0))
+    brush.at(
+      x,
+      236.0,
+      scale: 1.4,
+      () => paint_portrait(brush, keeper, pose_of(night, [], keeper), 0.0),
+    )
     boast = boast_of(night, keeper) else continue
     placing = placing_on_poster(boast)
     brush.at(placing.at.x, placing.at.y, scale: placing.size, () => paint_boast(brush, boast))
@@ -57,5 +62,9 @@ fn paint_heading(brush: Brush, sign: Sign) {
 }
 
 fn paint_line(brush: Brush, y: F64, color: Str, words: Str) {
-  brush.at(0.0, y, () => write(brush, words, script, Inks { face: color, streak: cream, shadow: ink }))
+  brush.at(0.0, y, () => write(brush, words, script, Inks {
+    face: color,
+    streak: cream,
+    shadow: ink,
+  }))
 }

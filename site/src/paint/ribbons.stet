@@ -22,13 +22,19 @@ pub fn paint_ribbon(brush: Brush, ribbon: Ribbon, placing: Placing, drop: F64 = 
   unfurled = reach * ease_out(progress(ribbon.flown_ms, unfurl_ms))
   fall = progress(ribbon.fallen_ms else 0, fall_ms).powi(2)
   sway = 0.012 * (F64(ribbon.flown_ms) / 600.0).sin()
-  brush.at(at.x, at.y + drop * fall, scale: placing.size / size, turn: sway + drop / 480.0 * fall, () => {
-    brush.fade(1.0 - fall)
-    brush.clip(rectangle(-unfurled, -120.0, 2.0 * unfurled, 240.0))
-    stamp(brush, "{boast.words} at {size}", centered(2.0 * reach, 150.0 * size), it => {
-      it.at(0.0, 0.0, scale: size, () => paint_boast(it, boast))
-    })
-  })
+  brush.at(
+    at.x,
+    at.y + drop * fall,
+    scale: placing.size / size,
+    turn: sway + drop / 480.0 * fall,
+    () => {
+      brush.fade(1.0 - fall)
+      brush.clip(rectangle(-unfurled, -120.0, 2.0 * unfurled, 240.0))
+      stamp(brush, "{boast.words} at {size}", centered(2.0 * reach, 150.0 * size), it => {
+        it.at(0.0, 0.0, scale: size, () => paint_boast(it, boast))
+      })
+    },
+  )
 }
 
 fn half_length(boast: Boast) -> F64 { width_of(boast.words) / 2.0 + 26.0 }
