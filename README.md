@@ -18,6 +18,7 @@ only been tried in Chromium.
   Escape undoes a drag.
 - **Scroll or drag the picture** to visit the squashed.
 - **Step back** to see every landed sheep at once, and **Save** to keep them as a poster.
+- Skip **To dawn** to have the whole thousand now.
 - Try a sample pattern, change the pace, or turn on the sound to hear one count against the other.
 - No button drops the keyboard's focus. One that becomes unavailable keeps it, and does nothing when
   it's pressed. If "Back to the top" goes while it has the focus, the picture gets it.
@@ -61,8 +62,33 @@ Two rules always hold:
 - Stepping back, returning and saving never change the night: the same sheep land at the same
   moments, and the same keepers gloat.
 
+## Skipping to dawn
+
+"To dawn" works in either view, at any pace, in a pause, and with the pen empty. It's unavailable
+once the night is over.
+
+- Every sheep that hasn't landed, even one in the air, joins the heap at once. The night is then over
+  as usual: the sky has dawned, the keepers sleep, and the tally reads "Asleep at last".
+- Boasts follow the usual rules, so a ribbon whose boast is unchanged keeps flying.
+- The close view goes straight to the new top. If you've scrolled down, it stays where it is.
+- If the sound is on, just sheep 1000's notes play, once.
+- The three numbers, the pace and "Step back" stay as they were. "Start over" then begins an ordinary
+  night.
+- A scramble that's under way goes on, with the newcomers in it, and ends on time. A held fence stays
+  in the hand.
+- The button takes no room from the picture in a window of 1366 by 650 or 390 by 800. In the first,
+  all the buttons show their words.
+
+Two rules always hold:
+
+- Skipping ends in the same sign, boasts and poster as waiting for dawn with the same numbers.
+- The button changes nothing in a night that isn't skipped: the same sheep land at the same moments,
+  to the same notes.
+
 ## The close view
 
+- At the top of the view on a laptop, no sheep covers a letter of a flying ribbon, and no ribbon
+  covers a sheep's number. A spoiled ribbon falls behind the sheep.
 - Flying ribbons stay in the picture as you scroll down. They shrink, and move over the shops if
   those are beside the pen. "Back to the top" and the fence's knob keep clear of their words.
 - "Drag the fence" never covers a sheep. It's outside the pen if there's room, and otherwise above
