@@ -65,6 +65,19 @@ pub fn Heap.admit(edit self) {
   @sheep.push(Sheep { number, jumped_at: @clock, stray })
 }
 
+// Lets all the rest jump, and moves the clock on to when they've landed.
+pub fn Heap.land_all(edit self) {
+  claim @is_full() and every sheep in @sheep { sheep.jumped_at + leap_ms <= @clock }
+  claim @width == old @width and @carries_on(old self)
+  claim @scramble_left() == old @scramble_left()
+
+  while not @is_full() { @admit() }
+
+  // A scramble doesn't skip ahead with the clock, or its sheep would teleport.
+  @clock += leap_ms
+  @scrambled_at += leap_ms
+}
+
 // Each sheep sets off from wherever it is now, even if that's partway through the last scramble.
 pub fn Heap.set_width(edit self, width: Width) {
   claim @width == width and @sheep.size == old @sheep.size

@@ -129,6 +129,17 @@ pub fn Night.advance(edit self, ms: u16, pace: Pace?) {
   @trail.extend(distances)
 }
 
+// Every sheep that hasn't landed joins the heap at once.
+pub fn Night.skip_to_dawn(edit self) {
+  claim @is_over() and @sign() == old @sign() and @heap.carries_on(old @heap)
+  claim @heap.scramble_left() == old @heap.scramble_left()
+  claim identical(@fence, old @fence) and identical(@held_at, old @held_at)
+
+  @heap.land_all()
+  @stride = 0
+  @trail = Trail(flock_size * gap)
+}
+
 // How far a sheep that's still in the line has to go before it jumps.
 pub fn Night.distance_to_jump(self, number: Int) -> Int {
   (number - @heap.sheep.size) * gap - @stride
