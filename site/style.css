@@ -146,8 +146,14 @@ h1 span { display: block; font-size: 1.4em; color: var(--gold); }
 .paces button:not(:first-child) { border-left: 0; border-start-start-radius: 0; border-end-start-radius: 0; }
 .paces button:not(:last-child) { border-start-end-radius: 0; border-end-end-radius: 0; }
 
-@media (width < 83rem) {
+/* The buttons close up as the window narrows, or they'd take a row from the picture. */
+@media (width < 90rem) {
   .tools button { padding: 0 0.5rem; }
+}
+
+@media (width < 84rem) {
+  .tools button { gap: 0.2rem; padding: 0 0.4rem; }
+  .pause { min-width: 4.6rem; }
 }
 
 @media (width < 78rem) {

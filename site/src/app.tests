@@ -109,6 +109,7 @@ test "both fall asleep at the thousandth sheep, and starting over wakes them" {
   expect tab.texts(css(".tally")) == ["989 of 1000 sheep"]
   wait(1s)
   expect tab.texts(css(".tally")) == ["Asleep at last"] and tab.is_disabled("Pause")
+  expect tab.is_disabled("To dawn")
   tab.click("Start over")
   wait(2s)
   expect tab.texts(css(".tally")) == ["14 of 1000 sheep"]

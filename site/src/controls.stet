@@ -118,6 +118,9 @@ view Playback() {
     <button on.click={state.start_over()}>
       <Icon name={icons.rotate_ccw}/><span>"Start over"</span>
     </button>
+    <Button is_available={not state.is_over} on.press={state.skip_to_dawn()}>
+      <Icon name={icons.sunrise}/><span>"To dawn"</span>
+    </Button>
     <button aria-pressed={chimes.is_on} on.click={chimes.toggle()}>
       <Icon name={icons.music}/><span>"Sound"</span>
     </button>

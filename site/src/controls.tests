@@ -1,5 +1,13 @@
-import test_tabs { css, wait }
-import ./looking { coats_in_row, open_street }
+import test_tabs { BrowserTab, css, wait }
+import ./gloating { announced, read_faces, read_from_afar }
+import ./looking {
+  coat_at, coats_in_row, letter_for, open_paused, open_street, rows_in_picture, sharpen, stage_of,
+  stampede_for, tally_of,
+}
+import ./paint/overview { coats_on_boards, coats_up_to }
+import ./paint/ribbons { read_ribbons }
+import ./paint/sheep { expect_row }
+import ./rules/pattern { Sign }
 
 with test_tabs
 
@@ -100,5 +108,101 @@ test "Pause keeps the focus when the thousandth sheep lands, and then does nothi
   for key in ["enter", "space"] {
     tab.press(key)
     expect tab.name_of(css(".pause")) == "Pause"
+  }
+}
+
+// The sky is pink at dawn, and purple before it.
+fn has_dawned(tab: BrowserTab) -> Bool { tab.color_at(css("canvas"), 1270.0, 440.0).r > 150 }
+
+// How many of five places in the line have wool. A sleeper's brush hangs just right of two of them.
+fn sheep_in_line(tab: BrowserTab) -> Int {
+  stage = stage_of(tab)
+  List.filled_by(5, i => stage.line_x(1000 * (i + 1)) - 20.0).count(x => {
+    letter_for(tab.color_at(css("canvas"), x, stage.lane_y - 42.0)) != " "
+  })
+}
+
+test "To dawn ends a paused night at once, and the baker's ribbon keeps flying" {
+  set_time_limit(120s)
+  tab = open_paused("/")
+  sharpen(tab)
+  wait(400ms)
+  expect tally_of(tab) == 36 and sheep_in_line(tab) == 5 and not has_dawned(tab)
+  tab.click("To dawn")
+  expect tab.texts(css(".tally")) == ["Asleep at last"]
+
+  // A new ribbon would still be unfurling in these frames.
+  for _ in 0..3 {
+    wait(200ms)
+    expect read_ribbons(tab) == ["Straight as a baguette!"]
+    expect read_faces(tab) == (:asleep, :asleep) and sheep_in_line(tab) == 0 and has_dawned(tab)
+  }
+
+  rows = rows_in_picture(tab, 9, 1000)
+  expect_row(tab, rows[0], 1000, 1000)
+  expect_row(tab, rows[1], 991, 999)
+  expect_row(tab, rows[2], 982, 990)
+  expect coat_at(tab, stage_of(tab), rows[0][0]) == "B" and rows[0][0].at.x == rows[1][0].at.x
+}
+
+test "To dawn fills the boards for someone who has stepped back, and leaves the settings alone" {
+  set_time_limit(120s)
+  tab = open_street("/?baker=6&barber=7&pen=13")
+  tab.resize(1366, 650)
+  tab.click("Step back")
+  wait(1s)
+  tab.click("To dawn")
+  wait(200ms)
+  expect tab.texts(css("[aria-pressed=true]")) == ["Zigzags", "Trot", "Step back"]
+  coats = coats_on_boards(tab, 13)
+  expect coats == coats_up_to(1000, Sign(6, 7, 13))
+  expect "RBG.".bytes.map(letter => coats.bytes.count(it => it == letter)) == [143, 119, 23, 715]
+  sharpen(tab)
+  expect announced(tab) == [] and read_from_afar(tab) == ([:asleep, :asleep], [])
+}
+
+test "To dawn leaves a scrolled view where it is, keeps the focus, and then does nothing" {
+  set_time_limit(120s)
+  tab = open_paused("/")
+  stampede_for(tab, 20s)
+  tab.scroll_by(css("canvas"), 0.0, 5000.0)
+  for _ in 0..2 {
+    tab.press_in("To dawn", "enter")
+    wait(400ms)
+    expect tab.texts(css(".tally")) == ["Asleep at last"]
+    expect tab.is_disabled("To dawn") and tab.is_focused("To dawn")
+    expect List.filled_by(3, row => coats_in_row(tab, row - 1, 9))
+      == ["         ", "..RB.R.BR", "..G..RB.R"]
+  }
+
+  tab.click("Back to the top")
+  sharpen(tab)
+  expect_row(tab, rows_in_picture(tab, 9, 1000)[0], 1000, 1000)
+}
+
+test "after To dawn, starting over begins an ordinary night at the same pace" {
+  set_time_limit(120s)
+  tab = open_paused("/")
+  tab.click("Amble")
+  tab.press_in("To dawn", "space")
+  wait(950ms)  // This ends on a frame, so that the new night starts with one.
+  expect has_dawned(tab)
+  tab.click("Start over")
+  expect tab.is_enabled("To dawn") and tab.attribute("Amble", "aria-pressed") == "true"
+  wait(1990ms)
+  expect tally_of(tab) == 0 and coats_in_row(tab, 0, 9).trim() == ""
+  expect read_faces(tab) == (:counting, :counting) and not has_dawned(tab)
+  wait(20ms)
+  expect tally_of(tab) == 1
+}
+
+test "To dawn is beside Start over, and on a laptop each of those buttons shows its words" {
+  tab = open_paused("/")
+  (across, down) = each((1366, 650), (1280, 800))
+  tab.resize(across, down)
+  words = css(".playback > button span")
+  expect tab.texts(words) == ["Go on", "Start over", "To dawn", "Sound", "Step back", "Save"]
+  for box in tab.bounding_boxes(words) {
+    expect box.width > 20.0 and box.x + box.width < F64(across)
   }
 }

@@ -24,7 +24,7 @@ fn read_face(tab: BrowserTab, at: Point, size: F64) -> Attitude {
   if colors[2].g > 80 { :counting } else { :aghast }
 }
 
-fn read_faces(tab: BrowserTab) -> (Attitude, Attitude) {
+pub fn read_faces(tab: BrowserTab) -> (Attitude, Attitude) {
   stage = stage_of(tab)
   faces = Keeper.all.map(keeper => {
     read_face(tab, Point { x: stage.shop_x(keeper) - 14.0, y: stage.lane_y - 116.0 }, 1.0)
@@ -34,7 +34,7 @@ fn read_faces(tab: BrowserTab) -> (Attitude, Attitude) {
 }
 
 // The faces and the ribbons, for someone who has stepped back.
-fn read_from_afar(tab: BrowserTab) -> (List<Attitude>, List<Text>) {
+pub fn read_from_afar(tab: BrowserTab) -> (List<Attitude>, List<Text>) {
   stage = stage_of(tab)
   faces = Keeper.all.map(keeper => {
     at = portrait_at(keeper, stage)
@@ -44,7 +44,7 @@ fn read_from_afar(tab: BrowserTab) -> (List<Attitude>, List<Text>) {
   (faces, read_ribbons_at(tab, boast => between_the_portraits(boast, stage)))
 }
 
-fn announced(tab: BrowserTab) -> List<Text> { tab.texts(css("[role=status] p")) }
+pub fn announced(tab: BrowserTab) -> List<Text> { tab.texts(css("[role=status] p")) }
 
 fn expect_no_gloating(tab: BrowserTab) {
   expect announced(tab) == []

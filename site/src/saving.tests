@@ -1,11 +1,11 @@
 // Opens the files that "Save" gives, and reads them back from their pixels.
 import gzip
 import test_tabs { BrowserTab, TestColor, TestFile, becomes_true, wait }
-import ./looking { letter_for, open_paused, pixel_on, stampede_for, tally_of, wait_for_tally }
+import ./looking { letter_for, open_paused, pixel_on, sharpen, stampede_for, tally_of, wait_for_tally }
 import ./paint/alphabet { width_of }
 import ./paint/lettering { script }
 import ./paint/overview { coats_up_to }
-import ./paint/ribbons { read_boasts, stroke_starts }
+import ./paint/ribbons { read_boasts, read_ribbons, stroke_starts }
 import ./paint/sheep { dot_xs, dot_ys, dots_on, nearest_digit }
 import ./rules/night { Night }
 import ./rules/pattern { Sign }
@@ -147,6 +147,22 @@ test "a dead heat's poster at dawn has both boasts, and every number up to 1000"
     "Mine are straighter!",
     "Stop splitting hairs!",
   ])
+}
+
+test "skipping to dawn from an empty pen gives the same file as waiting" {
+  set_time_limit(240s)
+  tab = open_paused("/?baker=5&barber=4&pen=20")
+  stampede_for(tab, 66s)
+  waited = save(tab)
+  tab.click("Start over")
+  wait(400ms)
+  expect tally_of(tab) == 0
+  tab.click("To dawn")
+  skipped = save(tab)
+  expect skipped.name == "sheep-5-4-20.png" and skipped == waited
+  sharpen(tab)
+  wait(600ms)
+  expect read_ribbons(tab) == ["Mine are straighter!", "Stop splitting hairs!"]
 }
 
 // Whether each stroke of these words has its paint, on a poster that's 1280 pixels wide.

@@ -78,6 +78,8 @@ pub fn start_over() {
   @is_paused = false
 }
 
+pub fn skip_to_dawn() { @night.skip_to_dawn() }
+
 pub fn scroll_up(pixels: F64) {
   if @is_stepped_back { return }
   @lookout = @shot.lookout_after(@night, pixels / @stage.scale)

@@ -96,7 +96,7 @@ pub fn dots_on(
 }
 
 // Expects a row of sheep to wear these numbers, from left to right.
-fn expect_row(tab: BrowserTab, row: [Figure], first: Int, last: Int) {
+pub fn expect_row(tab: BrowserTab, row: [Figure], first: Int, last: Int) {
   stage = stage_of(tab)
   expect List.filled_by(row.size, i => read_number(tab, stage, row[i], "{first + i}"))
     == List.filled_by(last - first + 1, i => "{first + i}")
