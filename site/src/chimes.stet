@@ -1,6 +1,7 @@
 // A music box. Each coat has its note, so the two counts play against each other as the sheep land.
 import browser
 import ./rules/counts { Coat }
+import ./rules/pen { flock_size }
 import ./state
 
 pub var is_on = false
@@ -27,8 +28,9 @@ task ring_for_landings {
   // Turning the sound on plays the last sheep that landed.
   var rung = max(state.landed_count - 1, 0)
   loop {
-    // Several can land in one frame.
-    for number in rung + 1..=state.landed_count {
+    // Several can land in one frame. Of those that skip to dawn, only the last is heard.
+    first = if state.night.was_skipped { flock_size } else { rung + 1 }
+    for number in first..=state.landed_count {
       for (frequency, loudness) in notes_of(state.sign.counts.coat_of(number)) {
         Speaker.pluck(frequency, loudness)
       }

@@ -1,6 +1,6 @@
 // Listens to the notes that the page plays.
 import test_tabs { BrowserTab, css, wait }
-import ./looking { open_street, tally_of, wait_for_tally }
+import ./looking { open_paused, open_street, stampede_for, tally_of, wait_for_tally }
 
 type SilentSpeaker {}
 
@@ -80,4 +80,46 @@ fn night_with(presses: [Str]) -> List<(Int, List<Text>, List<F64>)> {
 test "stepping back, returning and saving change no landing, boast or note" {
   set_time_limit(120s)
   expect night_with([]) == night_with(["Step back", "Save"])
+}
+
+fn heard_on_skipping(tab: BrowserTab) -> List<F64> {
+  heard_during(() => {
+    tab.click("To dawn")
+    wait(200ms)
+  })
+}
+
+test "skipping a stampede plays just sheep 1000's notes, once, and the next night plays as usual" {
+  set_time_limit(120s)
+  (baker, notes, third) = each((3, blue_note, red_note), (5, gold_chord, white_note))
+  tab = open_street("/?baker={baker}")
+  tab.resize(375, 600)
+  for button in ["Sound", "Stampede"] { tab.click(button) }
+  wait(2s)
+  expect heard_on_skipping(tab) == notes
+  expect heard_during(() => wait(5s)) == [] and heard_on_skipping(tab) == []
+
+  heard = heard_during(() => {
+    for button in ["Trot", "Start over"] { tab.click(button) }
+    wait_for_tally(tab, 4)
+  })
+
+  expect heard == white_note + white_note + third + blue_note
+}
+
+test "skipping plays sheep 1000 alone from an empty pen too, and nothing if the sound is off" {
+  set_time_limit(120s)
+  tab = open_street()
+  expect heard_on_skipping(tab) == []
+  for button in ["Start over", "Sound"] { tab.click(button) }
+  expect tally_of(tab) == 0 and heard_on_skipping(tab) == blue_note
+}
+
+// So few could also land in one ordinary frame, and then each would be heard.
+test "skipping just the last two sheep doesn't play sheep 999" {
+  set_time_limit(240s)
+  tab = open_paused("/?pen=13")
+  stampede_for(tab, 67_600ms)
+  tab.click("Sound")
+  expect tally_of(tab) == 998 and heard_on_skipping(tab) == blue_note
 }

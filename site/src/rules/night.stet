@@ -35,12 +35,13 @@ pub type Night {
   pub readonly fence: F64,
   held_at: F64? = none,
   last_repaint: Repaint? = none,
+  pub readonly was_skipped: Bool = false,
 }
   claim @stride < gap
 
 // Begins with `head_start` sheep already lying in the pen.
 pub fn Night.new(sign: Sign, head_start: Int = 0) -> Night {
-  claim result.sign() == sign and result.stride == 0
+  claim result.sign() == sign and result.stride == 0 and not result.was_skipped
   claim result.heap.sheep.size == head_start.clamp(0, flock_size)
   claim result.landed_count() == result.heap.sheep.size
 
@@ -63,6 +64,7 @@ spec fn Night.has_the_flock_of(self, earlier: Night) -> Bool {
     and @heap.sheep.size == earlier.heap.sheep.size
     and @heap.clock == earlier.heap.clock
     and @stride == earlier.stride
+    and @was_skipped == earlier.was_skipped
 }
 
 pub fn Night.set_sign(edit self, sign: Sign) {
@@ -99,7 +101,7 @@ pub fn Night.release_fence(edit self) {
 
 // With no pace the line waits, but those who have jumped still land and clamber.
 pub fn Night.advance(edit self, ms: u16, pace: Pace?) {
-  claim @sign() == old @sign()
+  claim @sign() == old @sign() and @was_skipped == old @was_skipped
   claim @heap.clock == old @heap.clock + ms and @heap.carries_on(old @heap)
   claim @heap.scramble_left() == max(old @heap.scramble_left() - ms, 0)
 
@@ -131,13 +133,15 @@ pub fn Night.advance(edit self, ms: u16, pace: Pace?) {
 
 // Every sheep that hasn't landed joins the heap at once.
 pub fn Night.skip_to_dawn(edit self) {
-  claim @is_over() and @sign() == old @sign() and @heap.carries_on(old @heap)
+  claim @is_over() and @was_skipped
+  claim @sign() == old @sign() and @heap.carries_on(old @heap)
   claim @heap.scramble_left() == old @heap.scramble_left()
   claim identical(@fence, old @fence) and identical(@held_at, old @held_at)
 
   @heap.land_all()
   @stride = 0
   @trail = Trail(flock_size * gap)
+  @was_skipped = true
 }
 
 // How far a sheep that's still in the line has to go before it jumps.
