@@ -11,8 +11,8 @@ test "the page opens on threes in red and fours in blue, nine to a row" {
   expect coats_in_row(tab, 3, 9) == "B.R.BR..G"
 }
 
-// The color of the ribbon over the pen, just under its top edge.
-fn ribbon_color(tab: BrowserTab) -> Text { letter_for(tab.color_at(css("canvas"), 868.0, 22.0)) }
+// The color of the ribbon over the pen, just under the middle of its words.
+fn ribbon_color(tab: BrowserTab) -> Text { letter_for(tab.color_at(css("canvas"), 965.0, 58.0)) }
 
 test "whoever has straight columns gloats, until they're spoiled" {
   set_time_limit(120s)

@@ -1,7 +1,9 @@
 // Opens the files that "Save" gives, and reads them back from their pixels.
 import gzip
 import test_tabs { BrowserTab, TestColor, TestFile, becomes_true, wait }
-import ./looking { letter_for, open_paused, pixel_on, sharpen, stampede_for, tally_of, wait_for_tally }
+import ./looking {
+  letter_for, open_paused, pixel_on, sharpen, stampede_for, tally_of, wait_for_tally,
+}
 import ./paint/alphabet { width_of }
 import ./paint/lettering { script }
 import ./paint/overview { coats_up_to }

@@ -1,14 +1,19 @@
 // Reads the ribbons' words back from the canvas.
 import test_tabs { BoundingBox, BrowserTab, TestColor, css, wait }
-import ../looking { open_paused, sharpen, stage_of, stampede_for, tally_of }
+import ../looking { coat_at, open_paused, sharpen, stage_of, stampede_for, tally_of }
 import ../rules/counts { Keeper }
 import ../rules/motion { Point }
-import ../rules/night { Night }
+import ../rules/night { Night, Pace }
 import ../rules/pattern { Sign }
+import ../rules/pen { Number, Width, narrowest, widest }
+import ../scene/figures { Figure, figures }
 import ../scene/flying { placing_of }
-import ../scene/watching { Screen }
-import ./alphabet { glyph_of }
 import ../scene/shot { Shot }
+import ../scene/stage { Stage }
+import ../scene/watching { Screen, frame_ms }
+import ./alphabet { glyph_of }
+import ./picture { coat_by_arithmetic }
+import ./sheep { is_in_the_open }
 
 with test_tabs
 
@@ -165,4 +170,147 @@ test "ribbons can be read all the way down to sheep 1, clear of the button and t
     expect shot.altitude() == 0.0
     tab.click("Back to the top")
   }
+}
+
+// The canvases of the two laptops, and of windows that leave more sky beside the pen or less.
+const laptops = [
+  Screen.low_laptop.stage(),
+  Screen.laptop.stage(),
+  Stage(1440.0, 666.0),
+  Stage(1536.0, 606.0),
+  Stage(1920.0, 830.0),
+  Stage(2560.0, 700.0),
+]
+
+// A box around each letter of a boast, with its shadow and room to sway, and one for its signature.
+fn boxes_of_letters(boast: Boast, placing: Placing) -> List<BoundingBox> {
+  var boxes = List<BoundingBox>(), left = -width_of(boast.words) / 2.0 - 3.0
+  for letter in boast.words.chars {
+    width = glyph_of(letter).width
+    depth = if letter is 'f' | 'g' | 'p' | 'y' | 'R' | ',' { 28.0 } else { 15.0 }
+    bottom = depth + arch * left * left + 0.012 * left.abs()
+    boxes.push(BoundingBox { x: left - 4.0, y: -31.0, width: width + 12.0, height: bottom + 31.0 })
+    left += width
+  }
+
+  if not boast.is_tied {
+    boxes.push(BoundingBox { x: -64.0, y: 36.0, width: 128.0, height: 22.0 })
+  }
+
+  boxes.map(box => BoundingBox {
+    x: placing.at.x + placing.size * box.x,
+    y: placing.at.y + placing.size * box.y,
+    width: placing.size * box.width,
+    height: placing.size * box.height,
+  })
+}
+
+// However it's turned, a sheep's wool and hooves are within this share of its width of its middle.
+const sheep_reach = 0.68
+
+fn touches(figure: Figure, box: BoundingBox) -> Bool {
+  nearest = Point {
+    x: figure.at.x.clamp(box.x, box.x + box.width),
+    y: figure.at.y.clamp(box.y, box.y + box.height),
+  }
+
+  nearest.distance_to(figure.at) < sheep_reach * figure.width
+}
+
+// This goes by all twelve boasts, whichever are flying.
+fn expect_clear_letters(stage: Stage, edit night: Night, ms: Int, pace: Pace?) {
+  boxes = all_boasts.flat_map(it => boxes_of_letters(it, placing_of(it, Shot(stage, night))))
+  left = boxes.map(box => box.x).sorted()[0]
+  for _ in 0..ms / frame_ms {
+    night.advance(frame_ms, pace)
+    for figure in figures(night, Shot(stage, night)) {
+      if figure.at.y > stage.lane_y or figure.at.x + figure.width < left { continue }
+      expect boxes.first_where(box => touches(figure, box)) == none
+    }
+  }
+}
+
+test "on a laptop, no leap touches a letter of any boast, in a pen of any width" {
+  set_time_limit(240s)
+  stage = laptops[each(0..laptops.size)]
+  for width in narrowest..=widest {
+    for (head_start, pace, ms) in [
+      (0, Pace.stampede, 3000),
+      (300, :stampede, 6000),
+      (300, :trot, 21_000),
+    ] {
+      var night = Night(Sign(3, 4, width), head_start: head_start)
+      expect_clear_letters(stage, edit night, ms, pace)
+    }
+  }
+}
+
+type Laptop = Int where 0 <= it < 6
+type Stay = Int where 0 <= it <= 1500
+type Moves = List<(Width, Pace?, Stay)> where it.size <= 5
+
+test "on a laptop, no sheep touches a letter however the fence and the pace change" (
+  laptop: Laptop,
+  width: Width,
+  first_to_jump: Number,
+  moves: Moves,
+) {
+  set_time_limit(120s)
+  var night = Night(Sign(3, 4, width), head_start: first_to_jump - 1)
+  night.advance(1500, :stampede)
+  for (chosen, pace, ms) in moves {
+    night.hold_fence(F64(chosen))
+    expect_clear_letters(laptops[laptop], edit night, ms, pace)
+  }
+}
+
+test "on a laptop, every ribbon is in the picture to the tips of its tails" {
+  for stage in laptops {
+    for boast in all_boasts {
+      placing = placing_of(boast, Shot(stage, Night(Sign(3, 4, 9))))
+      expect placing.at.x + (half_length(boast) + tail_length) * placing.size < stage.width
+      expect placing.at.y > 32.0 * placing.size
+    }
+  }
+}
+
+// White wool is bright enough to pass for a letter, so this takes it for black.
+fn unless_wool(color: TestColor) -> TestColor {
+  if color.r > 200 and color.g > 200 and color.b > 200 {
+    TestColor { r: 0, g: 0, b: 0 }
+  } else {
+    color
+  }
+}
+
+test "through ten seconds of a stampede on a laptop, the boasts can be read and hide no sheep" {
+  set_time_limit(240s)
+  (width, boasts) = each((3, all_boasts[1..2]), (9, all_boasts[2..3]), (12, all_boasts[10..]))
+  (across, down) = each((1366, 650), (1280, 800))
+  tab = open_paused("/?pen={width}")
+  tab.resize(across, down, pixel_ratio: 2.0)
+  wait(600ms)
+  stage = stage_of(tab)
+  var night = Night(Sign(3, 4, width), head_start: 4 * width), seen = 0
+  tab.click("Stampede")
+  for _ in 0..50 {
+    wait(200ms)
+    night.advance(200, :stampede)
+    shot = Shot(stage, night)
+    for boast in boasts {
+      expect is_written(boast, placing_of(boast, shot), (x, y) => {
+        unless_wool(tab.color_at(css("canvas"), x * stage.scale, y * stage.scale))
+      })
+    }
+
+    // These are the sheep that are as high as the ribbons' tails.
+    in_view = figures(night, shot)
+    for i, figure in in_view {
+      if figure.at.y > 130.0 or not is_in_the_open(stage, figure, in_view[i + 1..]) { continue }
+      expect coat_at(tab, stage, figure) == coat_by_arithmetic(night.sign(), figure.number)
+      seen += 1
+    }
+  }
+
+  expect seen >= 50
 }

@@ -214,7 +214,7 @@ test "sheep 38 wears 38 in the line, in the air, in its place and as it clambers
 
 // Whether a sheep's number is in the picture, and out of reach of the brushes and of those in
 // front.
-fn is_in_the_open(stage: Stage, figure: Figure, in_front: [Figure]) -> Bool {
+pub fn is_in_the_open(stage: Stage, figure: Figure, in_front: [Figure]) -> Bool {
   min(figure.at.x, figure.at.y) > figure.width / 2.0
     and Keeper.all.all(keeper => not (-50.0 < figure.at.x - stage.shop_x(keeper) < 70.0))
     and in_front.all(other => {

@@ -127,11 +127,12 @@ fn walkers(night: Night, shot: Shot) -> List<Figure> {
 fn walking_y(shot: Shot) -> F64 { shot.lane_y - 28.0 }
 
 // A leap is pulled toward two points in turn, which are measured from the take-off. The sheep take
-// turns at these arcs, which were chosen to keep the fourteen of a stampede apart in any pen.
+// turns at these arcs, which were chosen to keep the fourteen of a stampede apart in any pen, and
+// under the ribbons' letters.
 const arcs_beside_the_shops = [
-  (Point { x: 60.0, y: -370.0 }, Point { x: 800.0, y: 40.0 }),
-  (Point { x: 40.0, y: -360.0 }, Point { x: 730.0, y: 20.0 }),
-  (Point { x: 160.0, y: -170.0 }, Point { x: 410.0, y: -90.0 }),
+  (Point { x: 20.0, y: -370.0 }, Point { x: 650.0, y: 110.0 }),
+  (Point { x: 150.0, y: -210.0 }, Point { x: 310.0, y: 60.0 }),
+  (Point { x: 70.0, y: -370.0 }, Point { x: 660.0, y: 140.0 }),
 ]
 
 // On an upright screen the pen is under the line, so a sheep has to double back.

@@ -17,7 +17,7 @@ pub data Placing { at: Point, size: F64 }
 pub fn placing_of(boast: Boast, shot: Shot) -> Placing {
   stage = shot.stage
   x = stage.street_left + (if stage.is_upright { 270.0 } else { 225.0 })
-  (from, to) = (over_the_pen(boast, shot), in_the_strip(boast, x))
+  (from, to) = (over_the_pen(boast, stage), in_the_strip(boast, x))
   share = min((stage.lane_y - shot.lane_y) / perching_distance, 1.0)
   Placing {
     at: Point { x: mix(from.at.x, to.at.x, share), y: mix(from.at.y, to.at.y, share) },
@@ -26,20 +26,29 @@ pub fn placing_of(boast: Boast, shot: Shot) -> Placing {
 }
 
 // Two that are tied have to share the sky.
-fn over_the_pen(boast: Boast, shot: Shot) -> Placing {
-  stage = shot.stage
-  (at, size) = if stage.is_upright {
-    (Point { x: stage.width / 2.0, y: stage.lane_y - 274.0 }, 0.88)
-  } else {
-    (Point { x: stage.pen_left + stage.pen_room / 2.0 + 20.0, y: stage.lane_y - 170.0 }, 1.35)
-  }
-
+fn over_the_pen(boast: Boast, stage: Stage) -> Placing {
+  if not stage.is_upright { return beyond_the_leaps(boast, stage) }
+  (at, size) = (Point { x: stage.width / 2.0, y: stage.lane_y - 274.0 }, 0.88)
   if not boast.is_tied { return Placing { at, size } }
   side = if boast.keeper == :baker { -size } else { size }
   Placing {
     at: Point { x: at.x + 70.0 * side, y: at.y + 10.0 * size + 27.0 * side },
     size: 0.72 * size,
   }
+}
+
+// Beside the shops, the sheep leap through the left of the sky. So the ribbons hang from its top
+// right corner, and are smaller where it's narrow.
+fn beyond_the_leaps(boast: Boast, stage: Stage) -> Placing {
+  sky = min(stage.width - stage.pen_left, 1040.0)
+  size = sky / 775.0 * (if boast.is_tied { 0.74 } else { 1.0 })
+  (from_right, from_top) = match boast.keeper {
+    :baker if boast.is_tied => (332.0, 34.0)
+    :barber if boast.is_tied => (274.0, 100.0)
+    else => (300.0, 34.0)
+  }
+
+  Placing { at: Point { x: stage.pen_left + sky - from_right * size, y: from_top * size }, size }
 }
 
 fn in_the_strip(boast: Boast, x: F64) -> Placing {
