@@ -88,7 +88,8 @@ Two rules always hold:
 ## The close view
 
 - At the top of the view on a laptop, no sheep covers a letter of a flying ribbon, and no ribbon
-  covers a sheep's number. A spoiled ribbon falls behind the sheep.
+  covers a sheep's number. The ribbons hang at the top right, beyond the leaps, and are smaller where
+  the sky is narrow. Sheep may still pass in front of a tail, or of a ribbon that's falling.
 - Flying ribbons stay in the picture as you scroll down. They shrink, and move over the shops if
   those are beside the pen. "Back to the top" and the fence's knob keep clear of their words.
 - "Drag the fence" never covers a sheep. It's outside the pen if there's room, and otherwise above
@@ -122,7 +123,7 @@ Two rules always hold:
 - Sheep 1's place is at the bottom left. Each other sheep's is just right of the one before, or at
   the start of the next row when that row is full. No two share a place.
 - As time passes, exactly as many sheep jump as the pace calls for, until the thousandth. None jumps
-  in a pause. The page counts a frame as a quarter of a second at most, so the line waits in a hidden
+  in a pause, unless you skip to dawn. The page counts a frame as a quarter of a second at most, so the line waits in a hidden
   tab, and slows down below four frames a second. Time spent on a poster is added to that.
 - Sheep land in the order that they jumped. The tally counts just those that have landed, and
   neither time nor the fence lowers it. The night is over exactly when all thousand have landed.
@@ -153,6 +154,10 @@ Two rules always hold:
 - The boards are cut for the current width: for the whole thousand on the screen, and for just the
   landed sheep on a poster.
 - A poster is made from a still with the same three numbers, tally and gloaters as the night.
+- Skipping to dawn ends the night, with all thousand landed. It leaves alone the three numbers, the
+  fence, and how long a scramble has left.
+- Any two nights that are over, skipped or not, have the same coats, boasts and poster if they have
+  the same three numbers. Once both heaps have settled, each sheep is at the same spot in both.
 
 **Where the proofs stop:** they're about values, in calls that don't panic. They begin after the
 browser's clock and pointer have been turned into milliseconds and sheep, and end at the sheep,
@@ -187,6 +192,16 @@ are in their types, and are checked at run time wherever the compiler can't see 
   stepped-back view give the same bytes.
 - Stepping back, returning and saving change no landing, boast or note, even if a poster takes
   seconds to make (site/test/slow_save.py).
+- What a skip to dawn shows and plays:
+  - For generated evenings, the view is at the new top at once, or stays where it was scrolled to,
+    and no landed sheep moves in a scrolled or stepped-back view.
+  - Page tests read the sky, the faces, the empty line, the top rows, the boards and a ribbon that
+    keeps flying. A skipped night's saved file has the same bytes as one that was waited for.
+  - Just sheep 1000 is heard, whether the skip lands two sheep or all of them. The next night's
+    first landings and notes are the usual ones.
+- No sheep comes near a letter of any of the twelve boasts. Tests check that frame by frame on six
+  sizes of laptop, at every width and for generated moves of the fence. A page test reads the boasts
+  and the highest sheep's coats through ten seconds of Stampede, in three pens and two windows.
 - Ribbons can be read after a scroll, and "Drag the fence" stays above the heap and behind leapers.
 - At Stampede, under one in ten of the sheep in the air has over a fifth of its number behind
   another that's in the air, on average. They all leave one spot, so a few still cross.
