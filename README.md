@@ -116,54 +116,71 @@ Two rules always hold:
 
 ## The rules that it keeps
 
-**Proved:**
+**Proved,** of the heap:
 
-- The heap's sheep are numbered 1, 2, 3 and so on, with none skipped or doubled, and changing its
-  width neither adds nor loses one.
+- Its sheep are numbered 1, 2, 3 and so on, with none skipped or doubled. Changing the width neither
+  adds nor loses one.
 - Sheep 1's place is at the bottom left. Each other sheep's is just right of the one before, or at
   the start of the next row when that row is full. No two share a place.
-- As time passes, exactly as many sheep jump as the pace calls for, until the thousandth. None jumps
-  in a pause, unless you skip to dawn. The page counts a frame as a quarter of a second at most, so the line waits in a hidden
-  tab, and slows down below four frames a second. Time spent on a poster is added to that.
-- Sheep land in the order that they jumped. The tally counts just those that have landed, and
-  neither time nor the fence lowers it. The night is over exactly when all thousand have landed.
-- A drag sets the width to the nearest whole number from 2 to 20. It leaves alone the counts, the
-  line, and when each sheep lands.
-- A new width starts a scramble, and the same width doesn't. If the fence is then left alone, the
-  scramble ends on time, and the heap has every sheep at its place.
-- A sheep is only posed lying down when it's exactly in its place, and anywhere else its legs are
-  out. Once the heap has settled, all those that have landed lie down.
 - A sheep in the heap is red if just the baker's count divides its number, blue if just the
   barber's does, gold if both do, and otherwise white. One in the line has a keeper's paint only
   once it has reached their brush.
-- The close view's list of sheep to paint has none twice, and gives each its right coat. It has the
-  line as far back as the picture's edge, all those in the air, and each landed one whose spot is in
-  the picture, at that spot.
+- A drag sets the width to the nearest whole number from 2 to 20. It leaves alone the counts, the
+  line, and when each sheep lands.
+- A new width starts a scramble, and the same width doesn't. If the fence is then left alone, every
+  sheep is at its place within 1.3 seconds.
+
+Of the night:
+
+- As time passes, exactly as many sheep jump as the pace calls for, until the thousandth. None jumps
+  in a pause, unless you skip to dawn.
+- Sheep land in the order that they jumped. The tally counts just those that have landed, and
+  neither time nor the fence lowers it. The night is over exactly when all thousand have landed.
+- Skipping to dawn ends the night. It leaves alone the three numbers, the fence, and how long a
+  scramble has left.
+- With the same three numbers, every night ends in the same coats, boasts and poster, whether it was
+  skipped or not. Once any scramble is over, each sheep is in the same place too.
+
+Of the keepers:
+
 - A keeper gloats exactly when their sheep make unbroken columns, and at least one of those is two
   landed sheep high. So nobody gloats over a single row, and nobody has to wait for a third.
-- After each frame, just those keepers have a ribbon flying, and it has their current boast. That's
-  the words for a tie exactly while both gloat.
-- Until dawn, a keeper is posed gloating exactly while they gloat. They sulk exactly while just their
-  rival does, once any ribbon of their own has fallen.
-- The whole sign's list of sheep to paint, stepped back or saved, has each landed sheep once, in its
-  coat, and no other. On a poster, or once the heap has settled, each is lying at its place.
-- However the boards are cut, sheep 1's place is at the first one's bottom left. Each other sheep's
-  is just right of the one before, or starts the next row, or the next board when that one is full.
-  Each has the column that it has in the pen, and is inside its board's frame. No two places
-  overlap, and the frames are at least a sheep's width apart.
-- The boards are cut for the current width: for the whole thousand on the screen, and for just the
-  landed sheep on a poster.
-- A poster is made from a still with the same three numbers, tally and gloaters as the night.
-- Skipping to dawn ends the night, with all thousand landed. It leaves alone the three numbers, the
-  fence, and how long a scramble has left.
-- Any two nights that are over, skipped or not, have the same coats, boasts and poster if they have
-  the same three numbers. Once both heaps have settled, each sheep is at the same spot in both.
+- Just the keepers who gloat have a ribbon flying, and it has their current boast. The words for a
+  tie appear exactly while both gloat.
+- Until dawn, a keeper looks smug exactly while they gloat. They sulk exactly while just their rival
+  gloats, once any ribbon of their own has fallen.
 
-**Where the proofs stop:** they're about values, in calls that don't panic. They begin after the
-browser's clock and pointer have been turned into milliseconds and sheep, and end at the sheep,
-ribbons and poses to paint. They take as given the paces, the length of a leap, where the brushes
-are, and where a place is on the screen or the poster. The ranges of the counts, the width and a sheep's number
-are in their types, and are checked at run time wherever the compiler can't see that they hold.
+Of the close view:
+
+- It shows no sheep twice, and each has its right coat. It has the line as far back as the picture's
+  edge, every sheep in the air, and every landed one that's in view.
+- A sheep only lies down in its own place, and anywhere else its legs are out. Once a scramble is
+  over, every landed sheep lies down.
+
+Of the whole sign, stepped back or saved:
+
+- It has each landed sheep once, in its coat, and no other. On a poster, or once a scramble is over,
+  each is lying in its place.
+- Sheep 1's place is at the first board's bottom left. Each other sheep's is just right of the one
+  before, or starts the next row, or the next board when that one is full.
+- Each place is inside its board's frame, in the column that the sheep has in the pen. No two places
+  overlap, and the frames are at least a sheep's width apart.
+- The boards are as wide as the pen. They're cut for the whole thousand on the screen, and for just
+  the landed sheep on a poster.
+- A poster has the night's three numbers, as many sheep as its tally, and the same keepers gloating.
+
+**Where the proofs stop:**
+
+- They don't cover the controls or the clock. That "Pause" pauses, that "To dawn" skips, and that
+  the fence follows your hand are only tested. So is the timing of frames: a long one counts as a
+  quarter of a second, plus any time spent on a poster. The line therefore waits in a hidden tab, and
+  slows down below four frames a second.
+- They say what's to be painted, and not how it comes out. Where a place is on the screen or the
+  poster is only tested, and so is a sheep's path there. A fence that's held between two widths can
+  squeeze the last column partly behind the one beside it, though no sheep has left its place.
+- They take as given the paces, the length of a leap and of a scramble, and where the brushes are.
+- They say nothing of code that stops with a panic. The ranges of the counts, the width and a
+  sheep's number are checked at run time, wherever the compiler can't see that they hold.
 
 **Only tested:**
 
@@ -199,9 +216,10 @@ are in their types, and are checked at run time wherever the compiler can't see 
     keeps flying. A skipped night's saved file has the same bytes as one that was waited for.
   - Just sheep 1000 is heard, whether the skip lands two sheep or all of them. The next night's
     first landings and notes are the usual ones.
-- No sheep comes near a letter of any of the twelve boasts. Tests check that frame by frame on six
-  sizes of laptop, at every width and for generated moves of the fence. A page test reads the boasts
-  and the highest sheep's coats through ten seconds of Stampede, in three pens and two windows.
+- In a wide window, no sheep comes near a letter of any of the twelve boasts. Tests check that frame
+  by frame on six sizes of laptop, at every width and for generated moves of the fence. A page test
+  reads the boasts and the highest sheep's coats through ten seconds of Stampede, in three pens and
+  two windows. No test has a tall window, and sheep do cover letters there (see REVIEWS.md).
 - Ribbons can be read after a scroll, and "Drag the fence" stays above the heap and behind leapers.
 - At Stampede, under one in ten of the sheep in the air has over a fifth of its number behind
   another that's in the air, on average. They all leave one spot, so a few still cross.
@@ -218,6 +236,7 @@ are in their types, and are checked at run time wherever the compiler can't see 
   "Pause", and make "Back to the top" go in five ways.
 - The picture keeps its size as the captions change, in windows from 321 to 1361 pixels wide. That's
   with the fonts of the machine that runs the tests, and a much wider font could still make it jump.
+  One that's a tenth wider gives the buttons a second row at 1366 by 650.
 - In a small or zoomed window, the picture keeps two fifths of each side.
 - The picture comes back after the browser's graphics are reset (site/test/graphics_reset.py).
 - A gloater flies no more than one ribbon, and it falls when it's spoiled.
