@@ -1,5 +1,10 @@
 import test_tabs { BrowserTab, css, wait }
 import ./looking { coats_in_row, letter_for, open_paused, open_street, stage_of, stampede_for }
+import ./paint/ribbons { read_ribbons_at }
+import ./rules/night { Night }
+import ./rules/pattern { Sign }
+import ./scene/flying { placing_of }
+import ./scene/shot { Shot }
 import ./scene/watching { Screen }
 
 with test_tabs
@@ -247,4 +252,46 @@ test "a wide pen that comes and goes while stepped back doesn't lose the place" 
   }
 
   expect tab.is_visible("Back to the top") and coats_in_row(tab, 0, 9) == "..RB.R.BR"
+}
+
+// How far the page itself has scrolled.
+fn page_offset(tab: BrowserTab) -> F64 { -tab.bounding_box(css("canvas")).y }
+
+fn zoomed_at_dawn(across: Int, down: Int) -> BrowserTab {
+  tab = open_street()
+  tab.click("To dawn")
+  tab.resize(across, down, pixel_ratio: 1366.0 / F64(across))
+  wait(1s)
+  tab
+}
+
+test "at 200% and 300% zoom, three notches move the heap, and leave the page and the boast" {
+  set_time_limit(120s)
+  (across, down) = each((683, 325), (455, 217))
+  tab = zoomed_at_dawn(across, down)
+  for _ in 0..3 { tab.scroll_by(css("canvas"), 0.0, 100.0) }
+  wait(200ms)
+  expect page_offset(tab) == 0.0 and tab.is_visible("Back to the top")
+
+  (night, stage) = (Night(Sign(3, 4, 9), head_start: 1000), stage_of(tab))
+  lookout = Shot(stage, night).lookout_after(night, -300.0 / stage.scale)
+  expect read_ribbons_at(tab, boast => placing_of(boast, Shot(stage, night, lookout: lookout)))
+    == ["Straight as a baguette!"]
+}
+
+test "at 200% zoom, the page is no taller than the window" {
+  tab = zoomed_at_dawn(683, 325)
+  tab.click("Step back")
+  tab.scroll_by(css("canvas"), 0.0, 300.0)
+  expect page_offset(tab) == 0.0
+}
+
+test "stepped back at 300% zoom, the wheel over the picture goes on down to Save" {
+  tab = zoomed_at_dawn(455, 217)
+  tab.fire_event("Step back", "click")
+  tab.scroll_by(css("canvas"), 0.0, 100.0)
+  expect page_offset(tab) == 100.0
+  tab.scroll_by(css("canvas"), 0.0, 300.0)
+  save = tab.bounding_box("Save")
+  expect 0.0 < save.y < 217.0 - save.height
 }
