@@ -1,5 +1,7 @@
-import test_tabs { BrowserTab, css, wait }
-import ./looking { coats_in_row, letter_for, open_paused, open_street, stage_of, stampede_for }
+import test_tabs { BoundingBox, BrowserTab, css, wait }
+import ./looking {
+  coats_in_row, letter_for, open_paused, open_street, stage_of, stampede_for, tally_of,
+}
 import ./paint/ribbons { read_ribbons_at }
 import ./rules/night { Night }
 import ./rules/pattern { Sign }
@@ -294,4 +296,42 @@ test "stepped back at 300% zoom, the wheel over the picture goes on down to Save
   tab.scroll_by(css("canvas"), 0.0, 300.0)
   save = tab.bounding_box("Save")
   expect 0.0 < save.y < 217.0 - save.height
+}
+
+fn bottom_of(box: BoundingBox) -> F64 { box.y + box.height }
+
+// The page fits the first two. In the next two the board scrolls, and in the rest the page does.
+const windows = [
+  (1366, 650), (390, 800), (683, 300), (546, 260), (455, 217), (341, 162), (320, 568),
+]
+
+test "each notch moves the heap if it can, or else the page, which ends where the board does" {
+  set_time_limit(240s)
+  (across, down) = windows[each(0..windows.size)]
+  (tab, canvas) = (open_paused("/?pen=2"), css("canvas"))
+  tab.resize(across, down)
+  wait(200ms)
+
+  // The heap can scroll by a few notches, and the line has to have come to rest.
+  tab.fire_event("Stampede", "click")
+  wait(1s)
+  tab.fire_event("Pause", "click")
+  wait(2s)
+  stage = stage_of(tab)
+  heap_room = Shot(stage, Night(Sign(3, 4, 2), head_start: tally_of(tab))).altitude() * stage.scale
+  page_room = max(bottom_of(tab.bounding_box(css(".board"))) - F64(down), 0.0)
+  expect heap_room > 20.0
+
+  var heap = 0.0, page = 0.0
+  for notch in [-60.0, 20.0, 5000.0, 60.0, -20.0, 60.0, 5000.0, 5000.0, -5000.0, -60.0, -5000.0] {
+    if (heap + notch).clamp(0.0, heap_room) != heap {
+      heap = (heap + notch).clamp(0.0, heap_room)
+    } else {
+      page = (page + notch).clamp(0.0, page_room)
+    }
+
+    tab.scroll_by(canvas, 0.0, notch)
+    expect tab.is_visible("Back to the top") == (heap > 0.0)
+    expect page_offset(tab).is_near(page, 1.0)
+  }
 }

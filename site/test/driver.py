@@ -22,7 +22,7 @@ class Tab:
     def call(self, method, **params):
         self.last_id += 1
         request = {"id": self.last_id, "method": method, "params": params}
-        if method.startswith(("Page.", "Runtime.")):
+        if method.startswith(("Emulation.", "Input.", "Page.", "Runtime.")):
             request.update(self.session)
         self.browser.stdin.write(json.dumps(request).encode() + b"\0")
         self.browser.stdin.flush()
