@@ -94,6 +94,11 @@ Two rules always hold:
   those are beside the pen. "Back to the top" and the fence's knob keep clear of their words.
 - "Drag the fence" never covers a sheep. It's outside the pen if there's room, and otherwise above
   the heap. It scrolls away with the top, and leaping sheep pass in front of it.
+- A notch of the wheel over the picture moves the heap or the page, never both. The page only moves
+  when the heap can go no further that way, or when you've stepped back, and it ends where the
+  controls do. Once it's moving, the browser may keep the rest of that spin for it. Ctrl with the
+  wheel zooms.
+- Page Down and End don't scroll the heap.
 - Sheep take turns at several arcs, so that a stampede spreads out. Every leap takes one second.
 - The caption for a spiral to the right gives the width as one short of a multiple of the count, as
   in "15 = 4 × 4 − 1".
@@ -232,6 +237,8 @@ Of the whole sign, stepped back or saved:
   - The view doesn't jump or jerk at a landing, a change of pace or a pause.
 - A key, the wheel and a finger each scroll by the right distance at six scales, and the wheel works
   over everything in the picture.
+- A notch moves the heap or the page, to the ends of both, in seven windows. Ctrl, scroll bars and a
+  spin that the browser has kept are in site/test/zoomed_wheel.py.
 - No button drops the focus. Tests press each one 20 times by Enter and by Space, wait for dawn on
   "Pause", and make "Back to the top" go in five ways.
 - The picture keeps its size as the captions change, in windows from 321 to 1361 pixels wide. That's

@@ -53,6 +53,7 @@ main {
 .fence:focus-visible::before { outline: 3px solid var(--cream); }
 
 .board {
+  position: relative;  /* Or else the buttons' hidden words would make the page taller. */
   display: grid;
   gap: 0.55rem;
   padding: 0.65rem max(1rem, 50vw - 46rem);
@@ -183,7 +184,6 @@ h1 span { display: block; font-size: 1.4em; color: var(--gold); }
 
 /* On a phone the tally goes beside the title, or the buttons would take a row from the picture. */
 @media (22rem <= width < 28rem) {
-  .board { position: relative; }
   h1 { margin-left: 0.4rem; font-size: 1rem; line-height: 1.2075rem; text-align: left; }
   .tally { position: absolute; top: 0.5rem; right: 0.85rem; }
 }

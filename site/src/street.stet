@@ -51,7 +51,27 @@ fn scroll_by_wheel(event: PointerEvent) {
 
   // With these keys held, the wheel is left to zoom the page.
   if event.ctrl or event.meta { return }
-  state.scroll_up(gestures.wheel(event).dy)
+  pixels = gestures.wheel(event).dy
+  if pixels == 0.0 { return }
+
+  // The page gets a notch that the heap has no room for. The browser then keeps the rest of that
+  // spin, and the heap mustn't move too.
+  is_cancelable = browser.event_of(event.handle)?.cancelable else false
+  if page_can_scroll_up(pixels) and not (is_cancelable and state.shot.can_rise(pixels)) { return }
+  if is_cancelable { event.prevent_default() }
+  state.scroll_up(pixels)
+}
+
+// This goes by the part of the page that's in sight, which a pinch makes smaller than the window.
+fn page_can_scroll_up(pixels: F64) -> Bool {
+  sight = window.visual_viewport else return false
+  room = if pixels > 0.0 {
+    sight.page_top
+  } else {
+    F64(document.document_element.scroll_height) - sight.page_top - sight.height
+  }
+
+  room >= 1.0
 }
 
 fn scroll_by_key(event: KeyEvent) {

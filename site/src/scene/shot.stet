@@ -62,6 +62,11 @@ pub fn Shot.altitude(self) -> F64 { @ground_y - @stage.floor_y() }
 
 pub fn Shot.is_at_top(self) -> Bool { @lane_y >= @stage.lane_y }
 
+// Whether the view has any room to move up by `distance`, or down if that's negative.
+pub fn Shot.can_rise(self, distance: F64) -> Bool {
+  if distance > 0.0 { not @is_at_top() } else { @altitude() > 0.0 }
+}
+
 // The lookout after moving the view up by `distance`, or none if that reaches the top.
 pub fn Shot.lookout_after(self, night: Night, distance: F64) -> F64? {
   moved = max(distance, -@altitude())
