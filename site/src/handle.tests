@@ -1,9 +1,17 @@
-import test_tabs { BrowserTab, css, wait }
-import ./looking { coats_in_row, open_street, stage_of }
+import test_tabs { BoundingBox, BrowserTab, css, open_blank_tab, wait }
+import ./looking { coats_in_row, open_street, rows_in_picture, stage_of }
+import ./paint/ribbons { lettering_in_pixels, read_ribbons_at }
+import ./paint/sheep { expect_row }
+import ./rules/night { Night }
+import ./rules/pattern { Sign }
+import ./rules/pen { Width }
+import ./scene/flying { placing_of }
+import ./scene/shot { Shot }
 
 with test_tabs
 
 const fence = "The pen's fence"
+const to_top = "Back to the top"
 
 fn width_shown(tab: BrowserTab) -> Text { tab.texts(css(".pen b")).join("") }
 
@@ -89,4 +97,86 @@ test "stepping back lets go of a fence that's held between two widths" {
   tab.press_in("Step back", "enter")
   wait(1s)
   expect (tab.bounding_box(fence).x - start).is_near(pixels_between(tab, 9.0, 12.0), 2.0)
+}
+
+fn touch_screen_at_dawn(across: Int, down: Int, width: Width) -> BrowserTab {
+  tab = open_blank_tab()
+  tab.add_touch_screen()
+  tab.set_frame_rate(5)
+  tab.resize(across, down, pixel_ratio: 3.0)
+  tab.visit("/?pen={width}")
+  tab.click("To dawn")
+  wait(1s)
+  tab
+}
+
+// The knob isn't an element, so this goes by its size in style.css, when it's under the pointer.
+fn knob_in(tab: BrowserTab, across: Int) -> BoundingBox {
+  (strip, side) = (tab.bounding_box(fence), (0.04 * F64(across)).clamp(30.4, 46.4))
+  BoundingBox {
+    x: strip.x + strip.width / 2.0 - 0.575 * side,
+    y: strip.y - 0.075 * side,
+    width: 1.15 * side,
+    height: 1.15 * side,
+  }
+}
+
+// Whatever is uppermost at the middle of the box gets the touch.
+fn touch(tab: BrowserTab, box: BoundingBox, then_drag: F64 = 0.0) {
+  (x, y) = (box.x + box.width / 2.0, box.y + box.height / 2.0)
+  tab.finger_down(css(".street"), x, y)
+  if then_drag != 0.0 { tab.finger_move(css(".street"), x + then_drag, y) }
+}
+
+fn expect_all_in_sight(tab: BrowserTab, across: Int, down: Int, shot: Shot) {
+  (knob, button) = (knob_in(tab, across), tab.bounding_box(to_top))
+  (picture, letters) = (tab.bounding_box(css("canvas")), lettering_in_pixels(shot))
+  for box in [knob, button] {
+    is_in_sight = 0.0 <= box.x <= picture.width - box.width
+      and 0.0 <= box.y <= min(picture.height, F64(down)) - box.height
+    expect (across, down, box, is_in_sight) == (across, down, box, true)
+    expect (across, down, letters.first_where(it => it.overlaps(box))) == (across, down, none)
+  }
+
+  expect (across, down, knob.overlaps(button)) == (across, down, false)
+}
+
+test "on a phone that has scrolled down, the knob can be dragged to a pen of 3 and back" {
+  set_time_limit(120s)
+  tab = touch_screen_at_dawn(390, 800, 9)
+  tab.finger_down(css("canvas"), 100.0, 500.0)
+  tab.finger_move(css("canvas"), 100.0, 100.0)
+  tab.finger_up()
+
+  for (from, to) in [(9, 3), (3, 9)] {
+    touch(tab, knob_in(tab, 390), then_drag: pixels_between(tab, F64(from), F64(to)))
+    tab.finger_up()
+    wait(2s)
+    expect width_shown(tab) == "{to}"
+
+    // This far down, the ribbon is in the same place at any lookout.
+    shot = Shot(stage_of(tab), Night(Sign(3, 4, to), head_start: 1000), lookout: 0.0)
+    expect_all_in_sight(tab, 390, 800, shot)
+    expect read_ribbons_at(tab, boast => placing_of(boast, shot))
+      == [if to == 3 { "Behold my awning!" } else { "Straight as a baguette!" }]
+  }
+
+  tab.tap(to_top)
+  wait(200ms)
+  expect_row(tab, rows_in_picture(tab, 9, 1000)[0], 1000, 1000)
+}
+
+test "ten rows down a narrow pen, the knob and the button each take a touch" {
+  set_time_limit(120s)
+  (across, down) = each((360, 740), (430, 900), (667, 375))
+  width = each(2, 3, 4)
+  tab = touch_screen_at_dawn(across, down, width)
+  stage = stage_of(tab)
+  tab.scroll_by(css("canvas"), 0.0, 10.0 * 0.78 * stage.sheep_width(F64(width)) * stage.scale)
+  touch(tab, knob_in(tab, across))
+  expect tab.count(css(".fence.dragging")) == 1
+  tab.finger_up()
+  touch(tab, tab.bounding_box(to_top))
+  tab.finger_up()
+  expect not tab.is_visible(to_top)
 }

@@ -205,6 +205,19 @@ fn boxes_of_letters(boast: Boast, placing: Placing) -> List<BoundingBox> {
   })
 }
 
+// Where any of the twelve boasts would have its letters.
+pub fn lettering_in_pixels(shot: Shot) -> List<BoundingBox> {
+  scale = shot.stage.scale
+  all_boasts
+    .flat_map(boast => boxes_of_letters(boast, placing_of(boast, shot)))
+    .map(box => BoundingBox {
+      x: scale * box.x,
+      y: scale * box.y,
+      width: scale * box.width,
+      height: scale * box.height,
+    })
+}
+
 // However it's turned, a sheep's wool and hooves are within this share of its width of its middle.
 const sheep_reach = 0.68
 
