@@ -132,13 +132,12 @@ fn expect_all_in_sight(tab: BrowserTab, across: Int, down: Int, shot: Shot) {
   (knob, button) = (knob_in(tab, across), tab.bounding_box(to_top))
   (picture, letters) = (tab.bounding_box(css("canvas")), lettering_in_pixels(shot))
   for box in [knob, button] {
-    is_in_sight = 0.0 <= box.x <= picture.width - box.width
-      and 0.0 <= box.y <= min(picture.height, F64(down)) - box.height
-    expect (across, down, box, is_in_sight) == (across, down, box, true)
-    expect (across, down, letters.first_where(it => it.overlaps(box))) == (across, down, none)
+    expect 0.0 <= box.x <= picture.width - box.width
+    expect 0.0 <= box.y <= min(picture.height, F64(down)) - box.height
+    expect letters.first_where(it => it.overlaps(box)) == none
   }
 
-  expect (across, down, knob.overlaps(button)) == (across, down, false)
+  expect not knob.overlaps(button)
 }
 
 test "on a phone that has scrolled down, the knob can be dragged to a pen of 3 and back" {
@@ -179,4 +178,38 @@ test "ten rows down a narrow pen, the knob and the button each take a touch" {
   touch(tab, tab.bounding_box(to_top))
   tab.finger_up()
   expect not tab.is_visible(to_top)
+}
+
+// A touch screen has a larger button. The last of the others are a laptop's, at 200% to 500% zoom.
+const touch_windows: List<(Int, Int)> = [
+  (320, 568), (390, 800), (480, 320), (667, 375), (720, 360), (800, 380), (768, 1024),
+]
+
+const windows = touch_windows
+  + [(960, 1040), (1366, 650), (720, 160), (683, 325), (455, 217), (341, 162), (273, 130)]
+
+test "in any window, at any width and scroll, the knob and the button are in sight and apart" {
+  set_time_limit(240s)
+  (across, down) = windows[each(0..windows.size)]
+  tab = open_blank_tab()
+  if touch_windows.has((across, down)) { tab.add_touch_screen() }
+  tab.set_frame_rate(5)
+  tab.resize(across, down)
+  tab.visit("/?pen=2")
+  tab.fire_event("To dawn", "click")
+  for width in [2, 3, 5, 12, 20] {
+    while width_shown(tab) != "{width}" { tab.fire_event("Increase the pen's width", "click") }
+    wait(1400ms)
+
+    // The ribbons and the knob are on the move for the first 200 units or so.
+    night = Night(Sign(3, 4, width), head_start: 1000)
+    var shot = Shot(stage_of(tab), night)
+    for units in [4.0, 40.0, 40.0, 40.0, 40.0, 40.0, 300.0] {
+      tab.scroll_by(css("canvas"), 0.0, units * shot.stage.scale)
+      shot = Shot(shot.stage, night, lookout: shot.lookout_after(night, -units))
+      expect_all_in_sight(tab, across, down, shot)
+    }
+
+    tab.fire_event(to_top, "click")
+  }
 }
