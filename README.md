@@ -91,7 +91,11 @@ Two rules always hold:
   covers a sheep's number. The ribbons hang at the top right, beyond the leaps, and are smaller where
   the sky is narrow. Sheep may still pass in front of a tail, or of a ribbon that's falling.
 - Flying ribbons stay in the picture as you scroll down. They shrink, and move over the shops if
-  those are beside the pen. "Back to the top" and the fence's knob keep clear of their words.
+  those are beside the pen.
+- In every window, at every width and scroll, the fence's knob and "Back to the top" are wholly in
+  sight, and clear of each other and of a ribbon's words. In an upright or narrow picture, the knob
+  stops below the button. The picture is never taller than the window.
+- A held fence may squeeze the last column, and a second finger on the fence may end a drag.
 - "Drag the fence" never covers a sheep. It's outside the pen if there's room, and otherwise above
   the heap. It scrolls away with the top, and leaping sheep pass in front of it.
 - A notch of the wheel over the picture moves the heap or the page, never both. The page only moves
@@ -225,6 +229,8 @@ Of the whole sign, stepped back or saved:
   by frame on six sizes of laptop, at every width and for generated moves of the fence. A page test
   reads the boasts and the highest sheep's coats through ten seconds of Stampede, in three pens and
   two windows. No test has a tall window, and sheep do cover letters there (see REVIEWS.md).
+- The knob and "Back to the top" are in sight and apart, in 14 windows from 273 by 130 up, at five
+  widths and seven scrolls. On phones, each takes a touch.
 - Ribbons can be read after a scroll, and "Drag the fence" stays above the heap and behind leapers.
 - At Stampede, under one in ten of the sheep in the air has over a fifth of its number behind
   another that's in the air, on average. They all leave one spot, so a few still cross.

@@ -15,23 +15,34 @@ body { margin: 0; background: var(--board); }
 
 main {
   display: grid;
-  grid-template: minmax(15rem, 1fr) auto / minmax(0, 1fr);
+  grid-template: minmax(min(15rem, 100dvh), 1fr) auto / minmax(0, 1fr);
   height: 100dvh;
   background: var(--board);
   color: var(--cream);
 }
 
-.street { position: relative; overflow: hidden; }
+.street { position: relative; overflow: hidden; container-type: inline-size; }
 .street canvas { position: absolute; inset: 0; width: 100%; height: 100%; outline-offset: -3px; touch-action: pinch-zoom; }
-.to-top { position: absolute; left: 1rem; border-radius: 2rem; box-shadow: 0 2px 12px #000a; }
+.to-top { position: absolute; top: var(--ribbon-strip); left: 1rem; border-radius: 2rem; box-shadow: 0 2px 12px #000a; }
 
 .fence {
+  --knob-size: clamp(1.9rem, 4vw, 2.9rem);
+  --below-to-top: calc(var(--ribbon-strip) + var(--control-height) + 0.4rem);
   position: absolute;
+  top: var(--knob-y);
   bottom: 0;
+  left: min(var(--knob-x), 100% - 0.6 * var(--knob-size));
   width: 3rem;
   translate: -50%;
   outline: none;
   cursor: ew-resize;
+}
+
+/* Where a narrow pen can bring the knob over to "Back to the top", it stays below that button. */
+.upright .fence { top: max(var(--knob-y), var(--below-to-top)); }
+
+@container (width < 26rem) {
+  .fence { top: max(var(--knob-y), var(--below-to-top)); }
 }
 
 /* The brass knob. */
@@ -40,7 +51,7 @@ main {
   position: absolute;
   top: 0;
   left: 50%;
-  width: clamp(1.9rem, 4vw, 2.9rem);
+  width: var(--knob-size);
   aspect-ratio: 1;
   translate: -50%;
   border: 2px solid #221a33;

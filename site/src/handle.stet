@@ -21,8 +21,8 @@ pub view FenceHandle() {
     least={narrowest}
     most={widest}
     step={@column_pixels.round().to_int_clamped(1)}
-    style.left="{(@knob.x * @stage.scale).round()}px"
-    style.top="{(@knob.y * @stage.scale).round()}px"
+    style.--knob-x="{(@knob.x * @stage.scale).round()}px"
+    style.--knob-y="{(@knob.y * @stage.scale).round()}px"
     on.grab={
       @grabbed_at = @span
       @has_been_used = true

@@ -99,14 +99,14 @@ test "stepping back lets go of a fence that's held between two widths" {
   expect (tab.bounding_box(fence).x - start).is_near(pixels_between(tab, 9.0, 12.0), 2.0)
 }
 
-fn touch_screen_at_dawn(across: Int, down: Int, width: Width) -> BrowserTab {
+fn open_at_dawn(across: Int, down: Int, width: Width, has_touch: Bool = true) -> BrowserTab {
   tab = open_blank_tab()
-  tab.add_touch_screen()
-  tab.set_frame_rate(5)
-  tab.resize(across, down, pixel_ratio: 3.0)
+  if has_touch { tab.add_touch_screen() }
+  tab.set_frame_rate(4)
+  tab.resize(across, down)
   tab.visit("/?pen={width}")
-  tab.click("To dawn")
-  wait(1s)
+  tab.fire_event("To dawn", "click")
+  wait(500ms)
   tab
 }
 
@@ -142,7 +142,8 @@ fn expect_all_in_sight(tab: BrowserTab, across: Int, down: Int, shot: Shot) {
 
 test "on a phone that has scrolled down, the knob can be dragged to a pen of 3 and back" {
   set_time_limit(120s)
-  tab = touch_screen_at_dawn(390, 800, 9)
+  tab = open_at_dawn(390, 800, 9)
+  tab.resize(390, 800, pixel_ratio: 3.0)
   tab.finger_down(css("canvas"), 100.0, 500.0)
   tab.finger_move(css("canvas"), 100.0, 100.0)
   tab.finger_up()
@@ -161,7 +162,7 @@ test "on a phone that has scrolled down, the knob can be dragged to a pen of 3 a
   }
 
   tab.tap(to_top)
-  wait(200ms)
+  wait(250ms)
   expect_row(tab, rows_in_picture(tab, 9, 1000)[0], 1000, 1000)
 }
 
@@ -169,7 +170,7 @@ test "ten rows down a narrow pen, the knob and the button each take a touch" {
   set_time_limit(120s)
   (across, down) = each((360, 740), (430, 900), (667, 375))
   width = each(2, 3, 4)
-  tab = touch_screen_at_dawn(across, down, width)
+  tab = open_at_dawn(across, down, width)
   stage = stage_of(tab)
   tab.scroll_by(css("canvas"), 0.0, 10.0 * 0.78 * stage.sheep_width(F64(width)) * stage.scale)
   touch(tab, knob_in(tab, across))
@@ -191,15 +192,10 @@ const windows = touch_windows
 test "in any window, at any width and scroll, the knob and the button are in sight and apart" {
   set_time_limit(240s)
   (across, down) = windows[each(0..windows.size)]
-  tab = open_blank_tab()
-  if touch_windows.has((across, down)) { tab.add_touch_screen() }
-  tab.set_frame_rate(5)
-  tab.resize(across, down)
-  tab.visit("/?pen=2")
-  tab.fire_event("To dawn", "click")
+  tab = open_at_dawn(across, down, 2, has_touch: touch_windows.has((across, down)))
   for width in [2, 3, 5, 12, 20] {
     while width_shown(tab) != "{width}" { tab.fire_event("Increase the pen's width", "click") }
-    wait(1400ms)
+    wait(500ms)  // The fence glides to its new place.
 
     // The ribbons and the knob are on the move for the first 200 units or so.
     night = Night(Sign(3, 4, width), head_start: 1000)

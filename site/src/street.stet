@@ -88,6 +88,8 @@ pub view Street() {
   // If "Back to the top" goes while it has the focus, that falls to this div, which passes it on.
   <div
     class="street"
+    class.upright={state.stage.is_upright}
+    style.--ribbon-strip="{(ribbon_strip * state.stage.scale).round()}px"
     tabindex="-1"
     on.focus={Window.focus("picture")}
     on.wheel={scroll_by_wheel(event)}
@@ -106,11 +108,7 @@ pub view Street() {
     ></canvas>
     if not state.is_stepped_back { <FenceHandle/> }
     if not state.is_stepped_back and not state.shot.is_at_top() {
-      <button
-        class="primary to-top"
-        style.top="{(ribbon_strip * state.stage.scale).round()}px"
-        on.click={state.return_to_top()}
-      >
+      <button class="primary to-top" on.click={state.return_to_top()}>
         <Icon name={icons.arrow_up}/>"Back to the top"
       </button>
     }

@@ -68,8 +68,8 @@ pub fn between_the_portraits(boast: Boast, stage: Stage) -> Placing {
   Placing { at: Point { x: stage.width / 2.0, y }, size }
 }
 
-// The top of the fence's knob. It stays in the picture, and below any ribbon that's over the pen.
+// The top of the fence's knob. It doesn't shrink with the picture, and neither does "Back to the
+// top", so it's style.css that keeps it clear of that button and the ribbons.
 pub fn knob_of(shot: Shot) -> Point {
-  highest = if shot.stage.is_upright { ribbon_strip } else { 12.0 }
-  Point { x: shot.fence_x + 16.0, y: max(shot.lane_y - 12.0, highest) }
+  Point { x: shot.fence_x + 16.0, y: max(shot.lane_y - 12.0, 12.0) }
 }
