@@ -7,7 +7,7 @@ import ../rules/pen { Number, Width, narrowest, widest }
 import ./figures { Figure, figures }
 import ./shot { Shot }
 import ./stage { Stage }
-import ./watching { Screen, frame_ms }
+import ./watching { Screen, frame_ms, tall_windows }
 
 // In a frame, this is under three quarters of the width of a sheep in the line.
 const small_step = 43.0
@@ -233,4 +233,38 @@ test "in a stampede, nine in ten of the sheep in the air show their numerals, an
 
     expect 10 * hidden < seen
   }
+}
+
+// Once a leaper's middle is lower than the fences' tops, it has to be between them.
+fn is_over_or_inside(at: Point, shot: Shot) -> Bool {
+  at.y < shot.lane_y + 10.0 or shot.stage.pen_left - 12.0 < at.x < shot.fence_x + 16.0
+}
+
+// The sheep that come in through a fence, of those up to `last` that have yet to land.
+fn gatecrashers(stage: Stage, take night: Night, last: Number, pace: Pace) -> List<Int> {
+  var found = Set<Int>(), frames_in_the_air = Map<Int, Int>()
+  first = night.heap.sheep.size + 1
+  while night.landed_count() < last {
+    night.advance(8, pace)
+    shot = Shot(stage, night)
+    for figure in figures(night, shot) {
+      if not (night.landed_count() < figure.number <= min(night.heap.sheep.size, last)) { continue }
+      frames_in_the_air.get_or_insert(figure.number, 0) += 1
+      if not is_over_or_inside(figure.at, shot) { found.add(figure.number) }
+    }
+  }
+
+  for number in first..=last { expect frames_in_the_air[number] == 1000 / 8 }
+  List.filled_by(last, i => i + 1).filter(number => found.has(number))
+}
+
+test "on a laptop, sheep pour into a pen of 2 over its fences, and take a second each" {
+  stage = Screen.low_laptop.stage()
+  expect gatecrashers(stage, Night(Sign(3, 4, 2), head_start: 8), 38, :trot) == []
+  expect gatecrashers(stage, Night(Sign(3, 4, 2)), 100, :stampede) == []
+}
+
+test "on a phone and in a tall window, sheep pour into a pen of 9 over its fences" {
+  stage = each(Screen.phone.stage(), tall_windows[0])
+  expect gatecrashers(stage, Night(Sign(3, 4, 9), head_start: 36), 66, :trot) == []
 }

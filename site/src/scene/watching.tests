@@ -17,6 +17,9 @@ pub table Screen | window: (Int, Int) | across: F64 | down: F64 {
 
 pub fn Screen.stage(self) -> Stage { Stage(@across, @down) }
 
+// The canvases in windows of 960 by 1040 and 864 by 990.
+pub const tall_windows: List<Stage> = [Stage(960.0, 901.0), Stage(864.0, 778.0)]
+
 pub data Sight {
   shot: Shot,
   width: Int,
