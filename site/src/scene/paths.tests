@@ -7,7 +7,7 @@ import ../rules/pen { Number, Width, narrowest, widest }
 import ./figures { Figure, figures }
 import ./shot { Shot }
 import ./stage { Stage }
-import ./watching { Screen, frame_ms, tall_windows }
+import ./watching { Screen, every_shape, frame_ms, tall_windows }
 
 // In a frame, this is under three quarters of the width of a sheep in the line.
 const small_step = 43.0
@@ -236,7 +236,7 @@ test "in a stampede, nine in ten of the sheep in the air show their numerals, an
 }
 
 // Once a leaper's middle is lower than the fences' tops, it has to be between them.
-fn is_over_or_inside(at: Point, shot: Shot) -> Bool {
+pub fn is_over_or_inside(at: Point, shot: Shot) -> Bool {
   at.y < shot.lane_y + 10.0 or shot.stage.pen_left - 12.0 < at.x < shot.fence_x + 16.0
 }
 
@@ -267,4 +267,40 @@ test "on a laptop, sheep pour into a pen of 2 over its fences, and take a second
 test "on a phone and in a tall window, sheep pour into a pen of 9 over its fences" {
   stage = each(Screen.phone.stage(), tall_windows[0])
   expect gatecrashers(stage, Night(Sign(3, 4, 9), head_start: 36), 66, :trot) == []
+}
+
+type Pixels = Int where 100 <= it <= 4000
+type Stay = Int where 0 <= it <= 1500
+type Paces = List<(Pace?, Stay)> where it.size <= 4
+
+test "in any window, at any width and pace, every sheep enters the pen from above" (
+  across: Pixels,
+  down: Pixels,
+  width: Width,
+  first_to_jump: Number,
+  scrolled_to: Number?,
+  paces: Paces,
+) {
+  set_time_limit(120s)
+  (stage, lookout) = (Stage(F64(across), F64(down)), scrolled_to.map(number => F64(number)))
+  var night = Night(Sign(3, 4, width), head_start: first_to_jump - 1)
+  for (pace, ms) in [(some(Pace.stampede), 1500)] + paces {
+    for _ in 0..ms / frame_ms {
+      night.advance(frame_ms, pace)
+      shot = Shot(stage, night, lookout: lookout)
+      for figure in figures(night, shot) { expect is_over_or_inside(figure.at, shot) }
+    }
+  }
+}
+
+test "a stampede enters a low heap's pen or a risen one's from above, in pictures of every shape" {
+  set_time_limit(240s)
+  stage = every_shape[each(0..every_shape.size)]
+  for width in narrowest..=widest {
+    for head_start in [0, 3 * width, 20 * width] {
+      last = head_start + 3 * max(width, 8)
+      expect gatecrashers(stage, Night(Sign(3, 4, width), head_start: head_start), last, :stampede)
+        == []
+    }
+  }
 }

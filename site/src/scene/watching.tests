@@ -20,6 +20,14 @@ pub fn Screen.stage(self) -> Stage { Stage(@across, @down) }
 // The canvases in windows of 960 by 1040 and 864 by 990.
 pub const tall_windows: List<Stage> = [Stage(960.0, 901.0), Stage(864.0, 778.0)]
 
+// A stage depends on a picture's shape alone. These run from the widest to the tallest, and include
+// those at which the layout changes.
+pub const every_shape: List<Stage> = [
+  Stage(4000.0, 620.0), Stage(1400.0, 620.0), Stage(1340.0, 620.0), Stage(1280.0, 620.0),
+  Stage(1280.0, 850.0), Stage(1280.0, 1113.0), Stage(781.0, 680.0), Stage(700.0, 680.0),
+  Stage(620.0, 680.0), Stage(540.0, 680.0), Stage(540.0, 1200.0), Stage(540.0, 6000.0),
+]
+
 pub data Sight {
   shot: Shot,
   width: Int,
