@@ -10,7 +10,7 @@ import ../scene/figures { Figure, figures }
 import ../scene/flying { placing_of }
 import ../scene/shot { Shot }
 import ../scene/stage { Stage }
-import ../scene/watching { Screen, frame_ms }
+import ../scene/watching { Screen, frame_ms, tall_windows }
 import ./alphabet { glyph_of }
 import ./picture { coat_by_arithmetic }
 import ./sheep { is_in_the_open }
@@ -258,6 +258,15 @@ test "on a laptop, no leap touches a letter of any boast, in a pen of any width"
   }
 }
 
+test "ten seconds of a stampede leave the boasts clear in tall windows and on a phone too" {
+  set_time_limit(120s)
+  width = each(3, 9, 12)
+  for stage in tall_windows + [Screen.phone.stage(), Screen.low_laptop.stage()] {
+    var night = Night(Sign(3, 4, width), head_start: 4 * width)
+    expect_clear_letters(stage, edit night, 10_000, :stampede)
+  }
+}
+
 type Laptop = Int where 0 <= it < 6
 type Stay = Int where 0 <= it <= 1500
 type Moves = List<(Width, Pace?, Stay)> where it.size <= 5
@@ -296,10 +305,10 @@ fn unless_wool(color: TestColor) -> TestColor {
   }
 }
 
-test "through ten seconds of a stampede on a laptop, the boasts can be read and hide no sheep" {
+test "through ten seconds of a stampede, the boasts can be read and hide no sheep" {
   set_time_limit(240s)
   (width, boasts) = each((3, all_boasts[1..2]), (9, all_boasts[2..3]), (12, all_boasts[10..]))
-  (across, down) = each((1366, 650), (1280, 800))
+  (across, down) = each((1366, 650), (1280, 800), (960, 1040), (390, 800))
   tab = open_paused("/?pen={width}")
   tab.resize(across, down, pixel_ratio: 2.0)
   wait(600ms)
@@ -316,10 +325,11 @@ test "through ten seconds of a stampede on a laptop, the boasts can be read and 
       })
     }
 
-    // These are the sheep that are as high as the ribbons' tails.
+    // These are the sheep that come nearest to the ribbons' tails.
     in_view = figures(night, shot)
     for i, figure in in_view {
-      if figure.at.y > 130.0 or not is_in_the_open(stage, figure, in_view[i + 1..]) { continue }
+      if figure.at.y > stage.lane_y - 102.0 { continue }
+      if not is_in_the_open(stage, figure, in_view[i + 1..]) { continue }
       expect coat_at(tab, stage, figure) == coat_by_arithmetic(night.sign(), figure.number)
       seen += 1
     }
