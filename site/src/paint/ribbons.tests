@@ -10,7 +10,7 @@ import ../scene/figures { Figure, figures }
 import ../scene/flying { placing_of }
 import ../scene/shot { Shot }
 import ../scene/stage { Stage }
-import ../scene/watching { Screen, frame_ms, tall_windows }
+import ../scene/watching { Screen, every_shape, frame_ms, tall_windows }
 import ./alphabet { glyph_of }
 import ./picture { coat_by_arithmetic }
 import ./sheep { is_in_the_open }
@@ -173,7 +173,7 @@ test "ribbons can be read all the way down to sheep 1, clear of the button and t
 }
 
 // The canvases of the two laptops, and of windows that leave more sky beside the pen or less.
-const laptops = [
+const laptops: List<Stage> = [
   Screen.low_laptop.stage(),
   Screen.laptop.stage(),
   Stage(1440.0, 666.0),
@@ -181,6 +181,8 @@ const laptops = [
   Stage(1920.0, 830.0),
   Stage(2560.0, 700.0),
 ]
+
+const stages = laptops + every_shape
 
 // A box around each letter of a boast, with its shadow and room to sway, and one for its signature.
 fn boxes_of_letters(boast: Boast, placing: Placing) -> List<BoundingBox> {
@@ -243,9 +245,9 @@ fn expect_clear_letters(stage: Stage, edit night: Night, ms: Int, pace: Pace?) {
   }
 }
 
-test "on a laptop, no leap touches a letter of any boast, in a pen of any width" {
+test "in a picture of any shape, no leap touches a letter of any boast, in a pen of any width" {
   set_time_limit(240s)
-  stage = laptops[each(0..laptops.size)]
+  stage = stages[each(0..stages.size)]
   for width in narrowest..=widest {
     for (head_start, pace, ms) in [
       (0, Pace.stampede, 3000),
@@ -267,12 +269,12 @@ test "ten seconds of a stampede leave the boasts clear in tall windows and on a 
   }
 }
 
-type Laptop = Int where 0 <= it < 6
+type Shape = Int where 0 <= it < 18
 type Stay = Int where 0 <= it <= 1500
 type Moves = List<(Width, Pace?, Stay)> where it.size <= 5
 
-test "on a laptop, no sheep touches a letter however the fence and the pace change" (
-  laptop: Laptop,
+test "in any window, no sheep touches a letter however the fence and the pace change" (
+  shape: Shape,
   width: Width,
   first_to_jump: Number,
   moves: Moves,
@@ -282,12 +284,12 @@ test "on a laptop, no sheep touches a letter however the fence and the pace chan
   night.advance(1500, :stampede)
   for (chosen, pace, ms) in moves {
     night.hold_fence(F64(chosen))
-    expect_clear_letters(laptops[laptop], edit night, ms, pace)
+    expect_clear_letters(stages[shape], edit night, ms, pace)
   }
 }
 
-test "on a laptop, every ribbon is in the picture to the tips of its tails" {
-  for stage in laptops {
+test "in a picture of any shape, every ribbon shows to the tips of its tails" {
+  for stage in stages {
     for boast in all_boasts {
       placing = placing_of(boast, Shot(stage, Night(Sign(3, 4, 9))))
       expect placing.at.x + (half_length(boast) + tail_length) * placing.size < stage.width
