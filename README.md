@@ -87,9 +87,12 @@ Two rules always hold:
 
 ## The close view
 
-- At the top of the view on a laptop, no sheep covers a letter of a flying ribbon, and no ribbon
-  covers a sheep's number. The ribbons hang at the top right, beyond the leaps, and are smaller where
-  the sky is narrow. Sheep may still pass in front of a tail, or of a ribbon that's falling.
+- Every sheep enters the pen from above. Outside a drag or a scramble, a leaper's middle never
+  crosses either fence below its top, in any window, at any width or pace, however low the heap is.
+- At the top of the view, in every window, no sheep covers a letter of a flying ribbon, and no ribbon
+  covers a sheep's number. In a wide window the ribbons hang at the top right, beyond the leaps, and
+  are smaller where the sky is narrow. In an upright one the sheep leap under them. Sheep may still
+  pass in front of a tail, or of a ribbon that's falling.
 - Flying ribbons stay in the picture as you scroll down. They shrink, and move over the shops if
   those are beside the pen.
 - In every window, at every width and scroll, the fence's knob and "Back to the top" are wholly in
@@ -103,7 +106,9 @@ Two rules always hold:
   controls do. Once it's moving, the browser may keep the rest of that spin for it. Ctrl with the
   wheel zooms.
 - Page Down and End don't scroll the heap.
-- Sheep take turns at several arcs, so that a stampede spreads out. Every leap takes one second.
+- Sheep take turns at several arcs, so that a stampede spreads out, and under one leaper in ten has
+  a partly hidden number. In a pen of 2 that's beside the shops, as on a laptop, it's under one in
+  five. Every leap takes one second.
 - The caption for a spiral to the right gives the width as one short of a multiple of the count, as
   in "15 = 4 × 4 − 1".
 
@@ -225,15 +230,18 @@ Of the whole sign, stepped back or saved:
     keeps flying. A skipped night's saved file has the same bytes as one that was waited for.
   - Just sheep 1000 is heard, whether the skip lands two sheep or all of them. The next night's
     first landings and notes are the usual ones.
-- In a wide window, no sheep comes near a letter of any of the twelve boasts. Tests check that frame
-  by frame on six sizes of laptop, at every width and for generated moves of the fence. A page test
-  reads the boasts and the highest sheep's coats through ten seconds of Stampede, in three pens and
-  two windows. No test has a tall window, and sheep do cover letters there (see REVIEWS.md).
+- Sheep come in over the fences. Tests follow them frame by frame for generated windows, widths and
+  paces, and try every arc at every width and many depths, in pictures of twelve shapes.
+- No sheep comes near a letter of any of the twelve boasts. Tests check that frame by frame on six
+  sizes of laptop and those twelve shapes, at every width and for generated moves of the fence. A
+  page test reads the boasts and the highest sheep's coats through ten seconds of Stampede, in three
+  pens and four windows.
 - The knob and "Back to the top" are in sight and apart, in 14 windows from 273 by 130 up, at five
   widths and seven scrolls. On phones, each takes a touch.
 - Ribbons can be read after a scroll, and "Drag the fence" stays above the heap and behind leapers.
 - At Stampede, under one in ten of the sheep in the air has over a fifth of its number behind
-  another that's in the air, on average. They all leave one spot, so a few still cross.
+  another that's in the air, on average. They all leave one spot, so a few still cross. In a pen of 2
+  beside the shops it's about one in seven, and the test allows one in five.
 - The view rises with the heap, and stays where it's scrolled to. Unless you've scrolled away, the
   following hold. Tests check them frame by frame, for generated paces, pauses and fence moves on
   five sizes of laptop and phone. A page test checks that the canvas really has those sizes.

@@ -5,6 +5,7 @@ import ../rules/pattern { Sign }
 import ../rules/pen { Number, Width }
 import ../scene/figures { figures }
 import ../scene/watching { Screen, Sight }
+import ./ribbons { sheep_reach }
 
 test "the hint is between the picture's sides, and above the heap however far that's scrolled" (
   screen: Screen,
@@ -50,11 +51,16 @@ test "where the hint is above the heap, leaping sheep pass in front of it" with 
     night.advance(200, :stampede)
     shot = Shot(stage, night)
     hint = placing_of_hint(shot)
-    for figure in figures(night, shot) {
+    in_view = figures(night, shot)
+    for i, figure in in_view {
       // This is about where `coat_at` looks, unless the sheep is in a somersault.
       (across, down) = (figure.at.x - hint.at.x, figure.at.y - 0.2 * figure.width - hint.at.y)
       is_over_it = across.abs() < half_length * hint.size and down.abs() < 24.0 * hint.size
       if not is_over_it or figure.tilt.abs() > 0.5 { continue }
+
+      // Another sheep's legs or face would hide the wool, and are as dark as the hint.
+      patch = Point { x: figure.at.x - 0.08 * figure.width, y: hint.at.y + down }
+      if in_view[i + 1..].any(it => it.at.distance_to(patch) < sheep_reach * it.width) { continue }
       expect coat_at(tab, stage, figure) != " "
       crossings += 1
     }

@@ -221,7 +221,7 @@ pub fn lettering_in_pixels(shot: Shot) -> List<BoundingBox> {
 }
 
 // However it's turned, a sheep's wool and hooves are within this share of its width of its middle.
-const sheep_reach = 0.68
+pub const sheep_reach = 0.68
 
 fn touches(figure: Figure, box: BoundingBox) -> Bool {
   nearest = Point {
@@ -312,7 +312,7 @@ test "through ten seconds of a stampede, the boasts can be read and hide no shee
   (width, boasts) = each((3, all_boasts[1..2]), (9, all_boasts[2..3]), (12, all_boasts[10..]))
   (across, down) = each((1366, 650), (1280, 800), (960, 1040), (390, 800))
   tab = open_paused("/?pen={width}")
-  tab.resize(across, down, pixel_ratio: 2.0)
+  tab.resize(across, down, pixel_ratio: if across < 500 { 3.0 } else { 2.0 })
   wait(600ms)
   stage = stage_of(tab)
   var night = Night(Sign(3, 4, width), head_start: 4 * width), seen = 0
@@ -332,6 +332,9 @@ test "through ten seconds of a stampede, the boasts can be read and hide no shee
     for i, figure in in_view {
       if figure.at.y > stage.lane_y - 102.0 { continue }
       if not is_in_the_open(stage, figure, in_view[i + 1..]) { continue }
+
+      // One that doubles back can pass behind a raised brush, which reaches further.
+      if Keeper.all.any(it => 0.0 < figure.at.x - stage.shop_x(it) < 100.0) { continue }
       expect coat_at(tab, stage, figure) == coat_by_arithmetic(night.sign(), figure.number)
       seen += 1
     }

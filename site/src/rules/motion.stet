@@ -5,6 +5,10 @@ pub data Point { x: F64 = 0.0, y: F64 = 0.0 }
 
 pub fn Point.distance_to(self, other: Point) -> F64 { (@x - other.x).hypot(@y - other.y) }
 
+pub fn Point.toward(self, other: Point, share: F64) -> Point {
+  Point { x: mix(@x, other.x, share), y: mix(@y, other.y, share) }
+}
+
 pub fn mix(from: F64, to: F64, share: F64) -> F64 { from + (to - from) * share }
 
 // How much of `duration_ms` has gone by, from 0 to 1.

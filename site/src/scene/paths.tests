@@ -215,7 +215,8 @@ fn share_hidden(back: Figure, front: Figure) -> F64 {
 // They all leave one spot and land side by side, so some have to cross.
 test "in a stampede, nine in ten of the sheep in the air show their numerals, and all are in view" {
   set_time_limit(120s)
-  stage = Screen.all[each(0..Screen.all.size)].stage()
+  stages = Screen.all.map(screen => screen.stage()) + tall_windows + every_shape
+  stage = stages[each(0..stages.size)]
   head_start = each(0, 200)
   for width in narrowest..=widest {
     var night = stampede(width, head_start), seen = 0, hidden = 0
@@ -231,7 +232,9 @@ test "in a stampede, nine in ten of the sheep in the air show their numerals, an
       }
     }
 
-    expect 10 * hidden < seen
+    // Beside the shops, a pen of 2 has the largest sheep and leaves them no room to swing out.
+    one_in = if width == 2 and not stage.is_upright { 5 } else { 10 }
+    expect one_in * hidden < seen
   }
 }
 
