@@ -1,6 +1,6 @@
-// A music box. Each coat has its note, so the two counts play against each other as the sheep land.
+// A music box, which plays as the sheep land.
 import browser
-import ./rules/counts { Coat }
+import ./rules/music { chord_for, full_volume }
 import ./rules/pen { flock_size }
 import ./state
 
@@ -14,14 +14,6 @@ pub fn toggle() {
   @is_on = not @is_on
 }
 
-// Each note is a frequency and a loudness. Gold has both keepers' notes, and two above them.
-table notes_of(coat: Coat) -> List<(F64, F64)> {
-  :white => [(130.8, 0.05)]
-  :red   => [(261.6, 0.16)]
-  :blue  => [(392.0, 0.13)]
-  :gold  => [(261.6, 0.1), (392.0, 0.09), (659.3, 0.08), (1046.5, 0.05)]
-}
-
 task ring_for_landings {
   run while @is_on
 
@@ -30,10 +22,9 @@ task ring_for_landings {
   loop {
     // Several can land in one frame. Of those that skip to dawn, only the last is heard.
     first = if state.night.was_skipped { flock_size } else { rung + 1 }
-    for number in first..=state.landed_count {
-      for (frequency, loudness) in notes_of(state.sign.counts.coat_of(number)) {
-        Speaker.pluck(frequency, loudness)
-      }
+    count = max(state.landed_count + 1 - first, 0)
+    for note in chord_for(List.filled_by(count, i => state.sign.counts.coat_of(first + i))) {
+      Speaker.pluck(note.frequency, F64(note.loudness) / F64(full_volume))
     }
 
     rung = state.landed_count

@@ -123,3 +123,26 @@ test "skipping just the last two sheep doesn't play sheep 999" {
   tab.click("Sound")
   expect tally_of(tab) == 998 and heard_on_skipping(tab) == blue_note
 }
+
+fn loudness_during(steps: fn()) -> List<F64> {
+  earlier = Speaker.pluck.calls.size
+  steps()
+  Speaker.pluck.calls[earlier..].map(call => call.args.loudness)
+}
+
+test "at Amble, a white sheep and a gold one each have their full loudness" {
+  tab = open_street("/?baker=2&barber=2")
+  for button in ["Amble", "Start over", "Sound"] { tab.click(button) }
+  expect loudness_during(() => wait_for_tally(tab, 2)) == [0.05, 0.1, 0.09, 0.08, 0.05]
+}
+
+// The clock stands still for these presses, and each would play a gold sheep.
+test "quick presses don't start two chords together, and the last is still heard" {
+  tab = open_paused("/?baker=2&barber=2")
+  presses = each<List<Text>>(["Sound", "Sound", "Sound"], ["Sound", "To dawn"])
+  expect heard_during(() => {
+    for button in presses { tab.click(button) }
+  }) == gold_chord
+
+  expect heard_during(() => wait(200ms)) == gold_chord
+}

@@ -49,6 +49,11 @@ def check(tab, url):
     tab.evaluate("press('Save')")
     wait_for_landings(tab, 10)
 
+    # The audio's clock stands still while a device is waking up, or is taken by a call.
+    tab.evaluate("audio.suspend()")
+    wait_for_landings(tab, 10)
+    tab.evaluate("audio.resume()")
+
     # Every other sheep is gold, and has four notes.
     tab.evaluate("press('Pause')")
     wait_until("each sheep's notes have played",
