@@ -20,6 +20,7 @@ only been tried in Chromium.
 - **Step back** to see every landed sheep at once, and **Save** to keep them as a poster.
 - Skip **To dawn** to have the whole thousand now.
 - Try a sample pattern, change the pace, or turn on the sound to hear one count against the other.
+- A wider font may give the buttons a second row, and a slow phone may slow the night.
 - No button drops the keyboard's focus. One that becomes unavailable keeps it, and does nothing when
   it's pressed. If "Back to the top" goes while it has the focus, the picture gets it.
 - The address holds the three numbers, once they've been left alone for 0.4 seconds. So a link
@@ -112,6 +113,13 @@ Two rules always hold:
 - The caption for a spiral to the right gives the width as one short of a multiple of the count, as
   in "15 = 4 × 4 − 1".
 
+## The sound
+
+- Notes that start together, for whatever reason, add up to no more loudness than one gold sheep's
+  chord. Each still plays, softened in proportion, and a sheep that lands alone isn't softened.
+- A chord waits until the last one is 30 milliseconds old, by the speaker's clock. Sheep that land
+  meanwhile join it.
+
 ## Where the brief was open
 
 - A keeper gloats exactly when their count divides the width, which makes unbroken columns, and one
@@ -183,12 +191,18 @@ Of the whole sign, stepped back or saved:
   the landed sheep on a poster.
 - A poster has the night's three numbers, as many sheep as its tally, and the same keepers gloating.
 
+Of the sound:
+
+- The chord for any sheep that are heard together has all of their notes, and none is silent. It's no
+  louder in all than one gold sheep's, and a sheep that's alone keeps its own loudness. Gathering
+  the sheep into one chord, and keeping two chords apart, are only tested.
+
 **Where the proofs stop:**
 
 - They don't cover the controls or the clock. That "Pause" pauses, that "To dawn" skips, and that
   the fence follows your hand are only tested. So is the timing of frames: a long one counts as a
   quarter of a second, plus any time spent on a poster. The line therefore waits in a hidden tab, and
-  slows down below four frames a second.
+  slows down below four frames a second, as it may on a slow phone.
 - They say what's to be painted, and not how it comes out. Where a place is on the screen or the
   poster is only tested, and so is a sheep's path there. A fence that's held between two widths can
   squeeze the last column partly behind the one beside it, though no sheep has left its place.
@@ -264,6 +278,8 @@ Of the whole sign, stepped back or saved:
 - A brush comes down as its paint goes on, and the fence follows the hand that drags it.
 - A landing plays the notes of that sheep's coat, even if several land in one frame. Tests hear the
   pitches that the page asks for, at each pace.
+- No two chords start together after quick presses, a slow save or a stop of the speaker's clock.
+  site/test/loud_save.py adds up what the browser's own audio is asked for.
 - The patterns' names, the captions, the tally's text, the boasts that a screen reader is told, the
   controls, the address and the phone layout.
 

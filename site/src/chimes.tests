@@ -2,9 +2,15 @@
 import test_tabs { BrowserTab, css, wait }
 import ./looking { open_paused, open_street, stampede_for, tally_of, wait_for_tally }
 
-type SilentSpeaker {}
+// Unless it's stopped, its clock has moved on by a second whenever it's read.
+shared type SilentSpeaker { seconds: F64 = 0.0, is_stopped: Bool = false }
 
 SilentSpeaker is Speaker {
+  fn now(edit self) -> F64 {
+    if not @is_stopped { @seconds += 1.0 }
+    @seconds
+  }
+
   fn pluck(self, _frequency: F64, _loudness: F64) {}
 }
 
@@ -136,13 +142,30 @@ test "at Amble, a white sheep and a gold one each have their full loudness" {
   expect loudness_during(() => wait_for_tally(tab, 2)) == [0.05, 0.1, 0.09, 0.08, 0.05]
 }
 
-// The clock stands still for these presses, and each would play a gold sheep.
+// Each of these presses would play a gold sheep.
 test "quick presses don't start two chords together, and the last is still heard" {
   tab = open_paused("/?baker=2&barber=2")
   presses = each<List<Text>>(["Sound", "Sound", "Sound"], ["Sound", "To dawn"])
-  expect heard_during(() => {
+  Speaker.is_stopped = true
+  heard = heard_during(() => {
     for button in presses { tab.click(button) }
-  }) == gold_chord
+  })
 
+  expect heard == gold_chord
+  Speaker.is_stopped = false
   expect heard_during(() => wait(200ms)) == gold_chord
+}
+
+test "sheep that land while the speaker's clock stands still share one gold chord's loudness" {
+  tab = open_street("/?baker=2&barber=2")
+  tab.resize(375, 600)
+  for button in ["Stampede", "Start over", "Sound"] { tab.click(button) }
+  wait(2s)
+  Speaker.is_stopped = true
+  expect heard_during(() => wait(3s)) == []
+  Speaker.is_stopped = false
+
+  // That's 21 white sheep and 21 gold ones.
+  loudness = loudness_during(() => wait(least_gap))
+  expect loudness.size == 21 + 4 * 21 and 0.319 < loudness.sum() <= 0.32
 }

@@ -5,6 +5,8 @@ import ./pen { flock_size }
 // Loudness is in parts of this, so that it adds up exactly.
 pub const full_volume = 1_000_000
 
+const loudest = 320_000  // A gold sheep's chord.
+
 pub data Note { frequency: F64, loudness: Size }
 
 fn Note.new(frequency: F64, loudness: Size) -> Note { Note { frequency, loudness } }
@@ -17,7 +19,7 @@ table notes_of(coat: Coat) -> List<Note> {
   :gold  => [Note(261.6, 100_000), Note(392.0, 90_000), Note(659.3, 80_000), Note(1046.5, 50_000)]
 }
 
-fn loudness_of(notes: [Note]) -> Int { notes.sum(note => Int(note.loudness)) }
+spec fn loudness_of(notes: [Note]) -> Int { notes.sum(note => Int(note.loudness)) }
 
 // The notes for sheep that are heard at the same moment.
 pub fn chord_for(coats: [Coat]) -> List<Note> {
@@ -33,5 +35,18 @@ pub fn chord_for(coats: [Coat]) -> List<Note> {
     if coats.size <= flock_size { note.loudness > 0 }
   }
 
-  coats.flat_map(coat => notes_of(coat))
+  notes = coats.flat_map(coat => notes_of(coat))
+  total = notes.sum(note => Int(note.loudness))
+  if total <= loudest { return notes }
+  prove every note in notes { 50_000 <= note.loudness <= 160_000 }
+  prove notes.size <= 4 * coats.size
+
+  var softened = List<Note>()
+  for i, note in notes {
+    invariant loudness_of(softened) * total <= loudness_of(notes[..i]) * loudest
+
+    softened.push(Note { ..note, loudness: note.loudness * loudest / total })
+  }
+
+  softened
 }
