@@ -342,3 +342,17 @@ test "through ten seconds of a stampede, the boasts can be read and hide no shee
 
   expect seen >= 50
 }
+
+// The places of those in the air are then high above the heap, and draw their leaps upward.
+test "no sheep touches a letter when a stampede's pen of 2 is flung wide open and shut" {
+  set_time_limit(120s)
+  stage = each(Stage(1280.0, 1062.0), Stage(780.0, 680.0))
+  for delay in 0..20 {
+    var night = Night(Sign(3, 4, 2), head_start: 900)
+    night.advance(u16(1200 + 16 * delay), :stampede)
+    for (span, ms) in [(20.0, 320), (2.0, 736), (20.0, 640)] {
+      night.hold_fence(span)
+      expect_clear_letters(stage, edit night, ms, :stampede)
+    }
+  }
+}

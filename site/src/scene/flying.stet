@@ -28,7 +28,7 @@ pub fn placing_of(boast: Boast, shot: Shot) -> Placing {
 // Two that are tied have to share the sky.
 fn over_the_pen(boast: Boast, stage: Stage) -> Placing {
   if not stage.is_upright { return beyond_the_leaps(boast, stage) }
-  (at, size) = (Point { x: stage.width / 2.0, y: stage.lane_y - 274.0 }, 0.88)
+  (at, size) = (Point { x: stage.width / 2.0, y: stage.lane_y - 278.0 }, 0.84)
   if not boast.is_tied { return Placing { at, size } }
   side = if boast.keeper == :baker { -size } else { size }
   Placing {
@@ -41,7 +41,7 @@ fn over_the_pen(boast: Boast, stage: Stage) -> Placing {
 // right corner, and are smaller where it's narrow.
 fn beyond_the_leaps(boast: Boast, stage: Stage) -> Placing {
   sky = min(stage.width - stage.pen_left, 1040.0)
-  size = sky / 775.0 * (if boast.is_tied { 0.74 } else { 1.0 })
+  size = sky / 800.0 * (if boast.is_tied { 0.74 } else { 1.0 })
   (from_right, from_top) = match boast.keeper {
     :baker if boast.is_tied => (332.0, 34.0)
     :barber if boast.is_tied => (274.0, 100.0)
