@@ -1,5 +1,7 @@
 # Reviews
 
+The bugs below have since been fixed, and the questions settled. README.md has the rules.
+
 ## 2027-01-08, after "To dawn"
 
 One bug, which is cosmetic. Nothing went wrong with a sheep's order or coat, a boast or a poster.
