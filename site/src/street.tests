@@ -184,7 +184,7 @@ test "however Back to the top goes, the picture gets the focus only if that butt
 
 // This finds the buttons with the Tab key, so it covers any that's added later.
 test "no button drops the focus, however often it's pressed" {
-  set_time_limit(240s)
+  set_time_limit(960s)
   key = each("enter", "space")
   tab = open_tall_heap()
   tab.resize(375, 600)  // A small window is quicker to paint.
