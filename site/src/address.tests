@@ -1,5 +1,6 @@
 import test_tabs { css, wait }
-import ./looking { coats_in_row, open_street }
+import ./gloating { announced }
+import ./looking { coats_in_row, open_paused, open_street }
 
 with test_tabs
 
@@ -18,4 +19,15 @@ test "a sample sets all three numbers, and the address keeps them through a relo
 test "nonsense in the address is ignored" {
   tab = open_street(each("/?baker=0&barber=7&pen=wide", "/?baker=-3&barber=7&pen=21"))
   expect tab.texts(css(".dial b")) == ["3rd", "7th", "9"]
+}
+
+test "one number that's out of range is refused, and the other two are kept" {
+  tab = open_paused("/?baker=13&barber=12&pen=20")
+  expect tab.texts(css(".dial b")) == ["3rd", "12th", "20"]
+  expect tab.texts(css(".tally")) == ["80 of 1000 sheep"] and announced(tab) == []
+  expect tab.texts(css(".dial small")) == [
+    "A spiral to the right: 20 = 7 × 3 − 1",
+    "A scatter: 20 = 1 × 12 + 8",
+    "Gold diamonds on every 12th",
+  ]
 }

@@ -32,6 +32,22 @@ test "a narrower pen lines up the barber's sheep instead" {
   expect List.filled_by(3, row => coats_in_row(tab, row, 8)) == ["..RB.R.B", "R..G..RB", ".R.BR..G"]
 }
 
+test "a sample leaves the page paused, and shows as pressed just while the numbers are its own" {
+  set_time_limit(120s)
+  (tab, pressed) = (open_paused("/"), css(".samples [aria-pressed=true]"))
+  tab.click("Spiral")
+  rows: List<Text> = ["...R.B.R...G.", "..R.B.R...G..", ".R.B.R...G   "]
+  wait(200ms)
+  expect List.filled_by(3, row => coats_in_row(tab, row, 13)) != rows
+  wait(2s)
+  expect List.filled_by(3, row => coats_in_row(tab, row, 13)) == rows
+  expect tally_of(tab) == 36 and tab.is_visible("Go on") and tab.texts(pressed) == ["Spiral"]
+  tab.click("Increase the pen's width")
+  expect tab.count(pressed) == 0
+  tab.click("Decrease the pen's width")
+  expect tab.texts(pressed) == ["Spiral"]
+}
+
 test "each dial stops at its ends" {
   set_time_limit(120s)
   tab = open_street()

@@ -1,6 +1,9 @@
 // Who gloats, going by the ribbons, the keepers' faces and what a screen reader is told.
 import test_tabs { BrowserTab, css, wait }
-import ./looking { coats_in_row, open_paused, sharpen, stage_of, tally_of, wait_for_tally }
+import ./paint/sheep { expect_row }
+import ./looking {
+  coat_at, coats_in_row, open_paused, rows_in_picture, sharpen, stage_of, tally_of, wait_for_tally,
+}
 import ./paint/overview { coats_on_boards, step_back_at_dawn }
 import ./paint/ribbons { read_ribbons, read_ribbons_at }
 import ./rules/counts { Keeper }
@@ -104,6 +107,34 @@ test "in a dead heat, the barber gloats alone until the baker has a column too" 
   expect read_faces(tab) == (:gloating, :gloating)
   wait(1s)
   expect read_ribbons(tab) == ["Mine are straighter!", "Stop splitting hairs!"]
+}
+
+test "a baker whose sheep are all gold gloats too" {
+  set_time_limit(120s)
+  tab = open_paused("/?baker=6&barber=3&pen=6")
+  sharpen(tab)
+  wait(400ms)
+  for row in 0..4 { expect coats_in_row(tab, row, 6) == "..B..G" }
+  expect announced(tab)
+    == ["The baker gloats: Mine are straighter!", "The barber gloats: Stop splitting hairs!"]
+  expect read_ribbons(tab) == ["Mine are straighter!", "Stop splitting hairs!"]
+  expect read_faces(tab) == (:gloating, :gloating)
+}
+
+test "a column with gaps earns no boast, even at dawn" {
+  set_time_limit(120s)
+  tab = open_paused("/?baker=8&barber=5&pen=4")
+  tab.click("To dawn")
+  sharpen(tab)
+  wait(400ms)
+  (stage, rows) = (stage_of(tab), rows_in_picture(tab, 4, 1000))
+  expect_row(tab, rows[0], 997, 1000)
+  expect_row(tab, rows[1], 993, 996)
+  expect_row(tab, rows[2], 989, 992)
+  expect rows[..3].map(row => row.map(figure => coat_at(tab, stage, figure)).join(""))
+    == ["...G", "..B.", ".B.R"]
+  expect announced(tab) == [] and read_ribbons(tab) == []
+  expect tab.texts(css(".pen small")) == ["A string of gold beads on every 40th"]
 }
 
 test "new numbers are judged at once by the new places, and the captions don't wait for sheep" {

@@ -11,6 +11,7 @@ import ./paint/ribbons { read_boasts, read_ribbons, stroke_starts }
 import ./paint/sheep { dot_xs, dot_ys, dots_on, nearest_digit }
 import ./rules/night { Night }
 import ./rules/pattern { Sign }
+import ./scene/overview as boards { read_boards }
 
 with test_tabs
 
@@ -139,6 +140,19 @@ test "Save waits for the first sheep to land, and leaves out one that's in the a
   wait_for_tally(tab, 12)
   wait(800ms)
   expect_a_poster(save(tab), Sign(3, 4, 9), 12, ["Straight as a baguette!"])
+}
+
+test "the poster of a single sheep has one row, eight empty places and no boast" {
+  set_time_limit(120s)
+  tab = open_paused("/")
+  for button in ["Amble", "Start over"] { tab.click(button) }
+  wait_for_tally(tab, 1)
+  file = save(tab)
+  expect_a_poster(file, Sign(3, 4, 9), 1, [])
+  png = Png(file.body)
+  expect (file.name, png.across, png.down) == ("sheep-3-4-9.png", 1280, 537)
+  plan = Poster(Night(Sign(3, 4, 9), head_start: 1))
+  expect read_boards(plan.hanging.frames(), plan.figures()) == [[[1]]]
 }
 
 test "a dead heat's poster at dawn has both boasts, and every number up to 1000" {

@@ -39,6 +39,25 @@ test "the hint shows until the fence has been used" with test_tabs {
   expect not shows_hint(tab, shot)
 }
 
+test "the pen's dial leaves the hint, but a key on the fence sends it away for good"
+    with test_tabs {
+  set_time_limit(120s)
+  tab = open_paused("/?pen=3")
+  stage = stage_of(tab)
+  tab.click("Increase the pen's width")
+  wait(2s)
+  expect shows_hint(tab, Shot(stage, Night(Sign(3, 4, 4), head_start: 12)))
+
+  // That's back to a pen of 3, where the test above finds the hint.
+  tab.press_in("The pen's fence", "left")
+  wait(2s)
+  expect tab.texts(css(".pen b")) == ["3"]
+  expect not shows_hint(tab, Shot(stage, Night(Sign(3, 4, 3), head_start: 12)))
+  tab.click("Start over")
+  wait(400ms)
+  expect not shows_hint(tab, Shot(stage, Night(Sign(3, 4, 3))))
+}
+
 test "where the hint is above the heap, leaping sheep pass in front of it" with test_tabs {
   set_time_limit(120s)
   tab = open_paused("/")
