@@ -1,6 +1,6 @@
 import test_tabs { BoundingBox, BrowserTab, css, open_blank_tab, wait }
 import ./looking { coats_in_row, letter_for, open_paused, open_street, stage_of }
-import ./scene/watching { Screen }
+import ./testing/sizes { Screen }
 
 with test_tabs
 
@@ -53,7 +53,7 @@ test "the canvas has the sizes that the frame-by-frame tests assume, even with t
   for screen in Screen.all {
     tab.resize(screen.window.0, screen.window.1)
     box = tab.bounding_box(css("canvas"))
-    expect (screen, box.width.round(), box.height.round()) == (screen, screen.across, screen.down)
+    expect (screen, (box.width.round(), box.height.round())) == (screen, screen.canvas)
   }
 }
 

@@ -7,6 +7,7 @@ import ./rules/pattern { Sign }
 import ./rules/pen { Width }
 import ./scene/flying { placing_of }
 import ./scene/shot { Shot }
+import ./testing/sizes { mouse_windows, touch_windows }
 
 with test_tabs
 
@@ -181,16 +182,9 @@ test "ten rows down a narrow pen, the knob and the button each take a touch" {
   expect not tab.is_visible(to_top)
 }
 
-// A touch screen has a larger button. The last of the others are a laptop's, at 200% to 500% zoom.
-const touch_windows: List<(Int, Int)> = [
-  (320, 568), (390, 800), (480, 320), (667, 375), (720, 360), (800, 380), (768, 1024),
-]
-
-const windows = touch_windows
-  + [(960, 1040), (1366, 650), (720, 160), (683, 325), (455, 217), (341, 162), (273, 130)]
-
 test "in any window, at any width and scroll, the knob and the button are in sight and apart" {
   set_time_limit(240s)
+  windows = touch_windows + mouse_windows
   (across, down) = windows[each(0..windows.size)]
   tab = open_at_dawn(across, down, 2, has_touch: touch_windows.has((across, down)))
   for width in [2, 3, 5, 12, 20] {

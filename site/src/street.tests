@@ -7,7 +7,7 @@ import ./rules/night { Night }
 import ./rules/pattern { Sign }
 import ./scene/flying { placing_of }
 import ./scene/shot { Shot }
-import ./scene/watching { Screen }
+import ./testing/sizes { Screen, scrolling_windows }
 
 with test_tabs
 
@@ -300,14 +300,9 @@ test "stepped back at 300% zoom, the wheel over the picture goes on down to Save
 
 fn bottom_of(box: BoundingBox) -> F64 { box.y + box.height }
 
-// The page fits the first two. In the next two the board scrolls, and in the rest the page does.
-const windows = [
-  (1366, 650), (390, 800), (683, 300), (546, 260), (455, 217), (341, 162), (320, 568),
-]
-
 test "each notch moves the heap if it can, or else the page, which ends where the board does" {
   set_time_limit(240s)
-  (across, down) = windows[each(0..windows.size)]
+  (across, down) = scrolling_windows[each(0..scrolling_windows.size)]
   (tab, canvas) = (open_paused("/?pen=2"), css("canvas"))
   tab.resize(across, down)
   wait(200ms)

@@ -4,7 +4,8 @@ import ../rules/night { Night }
 import ../rules/pattern { Sign }
 import ../rules/pen { Number, Width }
 import ../scene/figures { figures }
-import ../scene/watching { Screen, Sight }
+import ../scene/watching { Sight }
+import ../testing/sizes { Screen }
 import ./ribbons { sheep_reach }
 
 test "the hint is between the picture's sides, and above the heap however far that's scrolled" (

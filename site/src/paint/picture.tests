@@ -4,7 +4,7 @@ import ../looking { coat_at, open_paused, rows_in_picture, stage_of, stampede_fo
 import ../rules/pattern { Sign }
 import ../rules/pen { narrowest, widest }
 import ../rules/samples { Sample }
-import ../scene/watching { Screen }
+import ../testing/sizes { Screen }
 
 with test_tabs
 

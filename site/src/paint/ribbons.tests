@@ -10,7 +10,8 @@ import ../scene/figures { Figure, figures }
 import ../scene/flying { placing_of }
 import ../scene/shot { Shot }
 import ../scene/stage { Stage }
-import ../scene/watching { Screen, every_shape, frame_ms, tall_windows }
+import ../scene/watching { frame_ms }
+import ../testing/sizes { RibbonStageIndex, Screen, ribbon_stages, tall_stages }
 import ./alphabet { glyph_of }
 import ./picture { coat_by_arithmetic }
 import ./sheep { is_in_the_open }
@@ -137,10 +138,11 @@ fn box_of_words(boast: Boast, shot: Shot) -> BoundingBox {
 test "however far the view has scrolled, every boast is in the picture" {
   night = Night(Sign(3, 4, 9), head_start: 1000)
   for screen in Screen.all {
+    (across, down) = screen.canvas
     for below in 0..1000 {
       for boast in all_boasts {
         box = box_of_words(boast, Shot(screen.stage(), night, lookout: F64(below)))
-        expect 0.0 < box.x < screen.across - box.width and 0.0 < box.y < screen.down - box.height
+        expect 0.0 < box.x < across - box.width and 0.0 < box.y < down - box.height
       }
     }
   }
@@ -171,18 +173,6 @@ test "ribbons can be read all the way down to sheep 1, clear of the button and t
     tab.click("Back to the top")
   }
 }
-
-// The canvases of the two laptops, and of windows that leave more sky beside the pen or less.
-const laptops: List<Stage> = [
-  Screen.low_laptop.stage(),
-  Screen.laptop.stage(),
-  Stage(1440.0, 666.0),
-  Stage(1536.0, 606.0),
-  Stage(1920.0, 830.0),
-  Stage(2560.0, 700.0),
-]
-
-const stages = laptops + every_shape
 
 // A box around each letter of a boast, with its shadow and room to sway, and one for its signature.
 fn boxes_of_letters(boast: Boast, placing: Placing) -> List<BoundingBox> {
@@ -247,7 +237,7 @@ fn expect_clear_letters(stage: Stage, edit night: Night, ms: Int, pace: Pace?) {
 
 test "in a picture of any shape, no leap touches a letter of any boast, in a pen of any width" {
   set_time_limit(240s)
-  stage = stages[each(0..stages.size)]
+  stage = ribbon_stages[each(0..ribbon_stages.size)]
   for width in narrowest..=widest {
     for (head_start, pace, ms) in [
       (0, Pace.stampede, 3000),
@@ -263,18 +253,17 @@ test "in a picture of any shape, no leap touches a letter of any boast, in a pen
 test "ten seconds of a stampede leave the boasts clear in tall windows and on a phone too" {
   set_time_limit(120s)
   width = each(3, 9, 12)
-  for stage in tall_windows + [Screen.phone.stage(), Screen.low_laptop.stage()] {
+  for stage in tall_stages + [Screen.phone.stage(), Screen.low_laptop.stage()] {
     var night = Night(Sign(3, 4, width), head_start: 4 * width)
     expect_clear_letters(stage, edit night, 10_000, :stampede)
   }
 }
 
-type Shape = Int where 0 <= it < 18
 type Stay = Int where 0 <= it <= 1500
 type Moves = List<(Width, Pace?, Stay)> where it.size <= 5
 
 test "in any window, no sheep touches a letter however the fence and the pace change" (
-  shape: Shape,
+  index: RibbonStageIndex,
   width: Width,
   first_to_jump: Number,
   moves: Moves,
@@ -284,12 +273,12 @@ test "in any window, no sheep touches a letter however the fence and the pace ch
   night.advance(1500, :stampede)
   for (chosen, pace, ms) in moves {
     night.hold_fence(F64(chosen))
-    expect_clear_letters(stages[shape], edit night, ms, pace)
+    expect_clear_letters(ribbon_stages[index], edit night, ms, pace)
   }
 }
 
 test "in a picture of any shape, every ribbon shows to the tips of its tails" {
-  for stage in stages {
+  for stage in ribbon_stages {
     for boast in all_boasts {
       placing = placing_of(boast, Shot(stage, Night(Sign(3, 4, 9))))
       expect placing.at.x + (half_length(boast) + tail_length) * placing.size < stage.width

@@ -3,9 +3,10 @@ import ../rules/heap { scramble_ms }
 import ../rules/night { Pace }
 import ../rules/pattern { Sign }
 import ../rules/pen { Width, flock_size }
+import ../testing/sizes { Screen }
 import ./overview { Overview }
 import ./poses { pose_of }
-import ./watching { Screen, Sight, expect_a_smooth_view, expect_the_top_in_view, watch }
+import ./watching { Sight, expect_a_smooth_view, expect_the_top_in_view, watch }
 
 type Moment = Int where 0 <= it <= 1500
 

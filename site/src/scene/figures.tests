@@ -1,14 +1,11 @@
 import ../rules/night { Pace }
 import ../rules/pattern { Sign }
+import ../testing/sizes { assorted_stages, plain_stage, wide_to_tall_stages }
 import ./paths { is_over_or_inside }
-import ./stage { Stage }
-import ./watching { every_shape }
-
-const screens = [Stage(1280.0, 660.0), Stage(390.0, 560.0), Stage(2560.0, 700.0)]
 
 test "the sheep in view read like a page from the bottom up" (sign: Sign, count: Number) {
   night = Night(sign, head_start: count)
-  for stage in screens {
+  for stage in assorted_stages {
     shot = Shot(stage, night)
     lying = figures(night, shot).filter(figure => figure.kick is none)
     seen = lying.sorted_by(figure => (-figure.at.y, figure.at.x))
@@ -29,7 +26,7 @@ test "no sheep is drawn twice or dropped as it goes from the line to the air to 
   for frame in 0..200 {
     night.advance(16, :stampede)
     if frame % 30 == 0 { night.hold_fence(F64(8 + frame % 7)) }
-    numbers = figures(night, Shot(screens[0], night)).map(figure => Int(figure.number)).sorted()
+    numbers = figures(night, Shot(plain_stage, night)).map(figure => Int(figure.number)).sorted()
     expect numbers.size > night.heap.sheep.size + 5
     expect numbers == List.filled_by(numbers.size, i => i + 1)
   }
@@ -47,7 +44,7 @@ test "someone who has scrolled down still sees the same sheep after the fence mo
   night.hold_fence(F64(width))
   for _ in 0..15 {
     night.advance(100, :trot)
-    expect figures(night, Shot(screens[0], night, lookout: 400.0))
+    expect figures(night, Shot(plain_stage, night, lookout: 400.0))
       .any(figure => figure.number == 405)
   }
 }
@@ -56,7 +53,7 @@ test "a new count startles just the sheep whose color changes" {
   var night = Night(Sign(3, 4, 9), head_start: 9)
   night.set_sign(Sign(2, 4, 9))
   night.advance(100, none)
-  startled = figures(night, Shot(screens[0], night)).filter(figure => figure.mood == :startled)
+  startled = figures(night, Shot(plain_stage, night)).filter(figure => figure.mood == :startled)
   expect startled.map(figure => Int(figure.number)).sorted() == [2, 3, 4, 8, 9]
 }
 
@@ -64,7 +61,7 @@ test "sheep that are still in the air squash nobody" (sign: Sign, pace: Pace, ms
   var night = Night(sign, head_start: 40)
   night.advance(2000 + u16(ms), pace)
   landed = night.landed_count()
-  for figure in figures(night, Shot(screens[0], night)) {
+  for figure in figures(night, Shot(plain_stage, night)) {
     if landed - sign.width < figure.number <= landed {
       expect figure.mood is :calm | :nosy | :smug | :blinking
     }
@@ -75,14 +72,14 @@ test "a sheep whose new place is straight above its old one clambers too" {
   var night = Night(Sign(3, 4, 4), head_start: 8)
   night.hold_fence(2.0)
   night.advance(each(100, 1000), none)
-  lying = figures(night, Shot(screens[0], night)).filter(figure => figure.kick is none)
+  lying = figures(night, Shot(plain_stage, night)).filter(figure => figure.kick is none)
   expect lying.map(figure => Int(figure.number)).sorted() == [1, 2]
 }
 
 // A dozen sheep in a row try each of the arcs.
 test "every arc comes in over the fences, to either side of any pen, however far down the heap is" {
   set_time_limit(240s)
-  stage = every_shape[each(0..every_shape.size)]
+  stage = wide_to_tall_stages[each(0..wide_to_tall_stages.size)]
   for width in pen.narrowest..=pen.widest {
     night = Night(Sign(3, 4, width))
     shot = Shot(stage, night)

@@ -2,8 +2,8 @@ import ../rules/heap { scramble_ms }
 import ../rules/night { Pace }
 import ../rules/pattern { Sign }
 import ../rules/pen { Width }
+import ../testing/sizes { Screen }
 import ./hanging { area_of_sheep, is_within }
-import ./watching { Screen }
 
 fn sign_on(screen: Screen, night: Night) -> List<Figure> {
   Overview(screen.stage(), night).figures(night)

@@ -4,10 +4,11 @@ import ../rules/motion { Point }
 import ../rules/night { Night, Pace }
 import ../rules/pattern { Sign }
 import ../rules/pen { Number, Width, narrowest, widest }
+import ../testing/sizes { Screen, tall_stages, wide_to_tall_stages }
 import ./figures { Figure, figures }
 import ./shot { Shot }
 import ./stage { Stage }
-import ./watching { Screen, every_shape, frame_ms, tall_windows }
+import ./watching { frame_ms }
 
 // In a frame, this is under three quarters of the width of a sheep in the line.
 const small_step = 43.0
@@ -215,7 +216,7 @@ fn share_hidden(back: Figure, front: Figure) -> F64 {
 // They all leave one spot and land side by side, so some have to cross.
 test "in a stampede, nine in ten of the sheep in the air show their numerals, and all are in view" {
   set_time_limit(120s)
-  stages = Screen.all.map(screen => screen.stage()) + tall_windows + every_shape
+  stages = Screen.all.map(screen => screen.stage()) + tall_stages + wide_to_tall_stages
   stage = stages[each(0..stages.size)]
   head_start = each(0, 200)
   for width in narrowest..=widest {
@@ -268,7 +269,7 @@ test "on a laptop, sheep pour into a pen of 2 over its fences, and take a second
 }
 
 test "on a phone and in a tall window, sheep pour into a pen of 9 over its fences" {
-  stage = each(Screen.phone.stage(), tall_windows[0])
+  stage = each(Screen.phone.stage(), tall_stages[0])
   expect gatecrashers(stage, Night(Sign(3, 4, 9), head_start: 36), 66, :trot) == []
 }
 
@@ -298,7 +299,7 @@ test "in any window, at any width and pace, every sheep enters the pen from abov
 
 test "a stampede enters a low heap's pen or a risen one's from above, in pictures of every shape" {
   set_time_limit(240s)
-  stage = every_shape[each(0..every_shape.size)]
+  stage = wide_to_tall_stages[each(0..wide_to_tall_stages.size)]
   for width in narrowest..=widest {
     for head_start in [0, 3 * width, 20 * width] {
       last = head_start + 3 * max(width, 8)

@@ -1,7 +1,8 @@
 import ../rules/night { Pace }
 import ../rules/pattern { Sign }
 import ../rules/pen { Number, Width }
-import ./watching { Screen, Sight, expect_a_smooth_view, expect_the_top_in_view, watch }
+import ../testing/sizes { Screen }
+import ./watching { Sight, expect_a_smooth_view, expect_the_top_in_view, watch }
 
 // A visitor may move the fence, or hold it between two widths, and then watches at some pace.
 data Turn { width: Width?, is_held: Bool, pace: Pace?, stay: Stay }

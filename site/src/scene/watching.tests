@@ -1,32 +1,10 @@
 // Watches the heap as a visitor does, going by the figures that are painted in each frame.
 import ../rules/night { Night, Pace }
+import ../testing/sizes { Screen }
 import ./figures { Figure, figures }
 import ./shot { Shot }
-import ./stage { Stage }
 
 pub const frame_ms = 16
-
-// The size of the canvas in each of these windows. A test in app.tests holds them to the real page.
-pub table Screen | window: (Int, Int) | across: F64 | down: F64 {
-  low_laptop     | (1366, 650)        | 1366.0      | 526.0
-  laptop         | (1280, 800)        | 1280.0      | 676.0
-  phone          | (390, 800)         | 390.0       | 532.0
-  small_phone    | (375, 600)         | 375.0       | 332.0
-  phone_on_side  | (800, 380)         | 512.0       | 380.0
-}
-
-pub fn Screen.stage(self) -> Stage { Stage(@across, @down) }
-
-// The canvases in windows of 960 by 1040 and 864 by 990.
-pub const tall_windows: List<Stage> = [Stage(960.0, 901.0), Stage(864.0, 778.0)]
-
-// A stage depends on a picture's shape alone. These run from the widest to the tallest, and include
-// those at which the layout changes.
-pub const every_shape: List<Stage> = [
-  Stage(4000.0, 620.0), Stage(1400.0, 620.0), Stage(1340.0, 620.0), Stage(1280.0, 620.0),
-  Stage(1280.0, 850.0), Stage(1280.0, 1113.0), Stage(781.0, 680.0), Stage(700.0, 680.0),
-  Stage(620.0, 680.0), Stage(540.0, 680.0), Stage(540.0, 1200.0), Stage(540.0, 6000.0),
-]
 
 pub data Sight {
   shot: Shot,
