@@ -12,6 +12,7 @@ import ../scene/shot { Shot }
 import ../scene/stage { Stage }
 import ../scene/watching { frame_ms }
 import ../testing/sizes { RibbonStageIndex, Screen, ribbon_stages, tall_stages }
+import ../testing/visits { Drags }
 import ./alphabet { glyph_of }
 import ./picture { coat_by_arithmetic }
 import ./sheep { is_in_the_open }
@@ -259,21 +260,18 @@ test "ten seconds of a stampede leave the boasts clear in tall windows and on a 
   }
 }
 
-type Stay = Int where 0 <= it <= 1500
-type Moves = List<(Width, Pace?, Stay)> where it.size <= 5
-
 test "in any window, no sheep touches a letter however the fence and the pace change" (
   index: RibbonStageIndex,
   width: Width,
   first_to_jump: Number,
-  moves: Moves,
+  drags: Drags,
 ) {
   set_time_limit(120s)
   var night = Night(Sign(3, 4, width), head_start: first_to_jump - 1)
   night.advance(1500, :stampede)
-  for (chosen, pace, ms) in moves {
-    night.hold_fence(F64(chosen))
-    expect_clear_letters(ribbon_stages[index], edit night, ms, pace)
+  for drag in drags {
+    night.hold_fence(F64(drag.width))
+    expect_clear_letters(ribbon_stages[index], edit night, drag.stay, drag.pace)
   }
 }
 

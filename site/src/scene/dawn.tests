@@ -4,14 +4,13 @@ import ../rules/night { Pace }
 import ../rules/pattern { Sign }
 import ../rules/pen { Width, flock_size }
 import ../testing/sizes { Screen }
+import ../testing/visits { Stay }
 import ./overview { Overview }
 import ./poses { pose_of }
 import ./watching { Sight, expect_a_smooth_view, expect_the_top_in_view, watch }
 
-type Moment = Int where 0 <= it <= 1500
-
 // What has happened before the press. The fence may have moved, a few milliseconds ago or many.
-data Evening { sign: Sign, first_to_jump: Number, pace: Pace?, new_width: Width?, ms_since: Moment }
+data Evening { sign: Sign, first_to_jump: Number, pace: Pace?, new_width: Width?, ms_since: Stay }
 
 fn Evening.night(self) -> Night {
   var night = Night(@sign, head_start: @first_to_jump - 1)

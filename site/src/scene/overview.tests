@@ -3,6 +3,7 @@ import ../rules/night { Pace }
 import ../rules/pattern { Sign }
 import ../rules/pen { Width }
 import ../testing/sizes { Screen }
+import ../testing/visits { DialTurn, DialTurns }
 import ./hanging { area_of_sheep, is_within }
 
 fn sign_on(screen: Screen, night: Night) -> List<Figure> {
@@ -86,10 +87,6 @@ test "a sheep appears when the tally counts it, just where it will be at dawn" (
   }
 }
 
-type Wait = Int where 0 <= it <= 70  // In fiftieths of a second.
-data Turn { width: Width, stay: Wait }
-type Turns = List<Turn> where 1 <= it.size <= 4
-
 // In 20 ms, a sheep that's setting off right across the picture gets a thirtieth of the way.
 fn expect_small_steps(screen: Screen, edit night: Night, steps: Int) {
   stage = screen.stage()
@@ -107,7 +104,7 @@ fn expect_small_steps(screen: Screen, edit night: Night, steps: Int) {
   }
 }
 
-fn expect_a_fair_journey(screen: Screen, take night: Night, turns: [Turn]) {
+fn expect_a_fair_journey(screen: Screen, take night: Night, turns: [DialTurn]) {
   for i, turn in turns {
     before = sign_on(screen, night)
     night.set_sign(Sign(3, 4, turn.width))
@@ -119,7 +116,7 @@ fn expect_a_fair_journey(screen: Screen, take night: Night, turns: [Turn]) {
     expect_small_steps(
       screen,
       edit night,
-      if i < turns.size - 1 { turn.stay } else { scramble_ms / 20 },
+      if i < turns.size - 1 { turn.fiftieths } else { scramble_ms / 20 },
     )
   }
 
@@ -131,7 +128,7 @@ test "however the width changes, no sheep teleports or leaves the picture, and a
   screen: Screen,
   width: Width,
   count: Number,
-  turns: Turns,
+  turns: DialTurns,
 ) {
   set_time_limit(120s)
   expect_a_fair_journey(screen, Night(Sign(3, 4, width), head_start: count), turns)
@@ -139,7 +136,7 @@ test "however the width changes, no sheep teleports or leaves the picture, and a
 
 test "at dawn, a pen of 10 narrows twice in half a second" {
   expect_a_fair_journey(:low_laptop, Night(Sign(3, 4, 10), head_start: 1000), [
-    Turn { width: 9, stay: 25 },
-    Turn { width: 8, stay: 0 },
+    DialTurn { width: 9, fiftieths: 25 },
+    DialTurn { width: 8, fiftieths: 0 },
   ])
 }

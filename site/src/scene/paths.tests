@@ -4,7 +4,8 @@ import ../rules/motion { Point }
 import ../rules/night { Night, Pace }
 import ../rules/pattern { Sign }
 import ../rules/pen { Number, Width, narrowest, widest }
-import ../testing/sizes { Screen, tall_stages, wide_to_tall_stages }
+import ../testing/sizes { CanvasSide, Screen, tall_stages, wide_to_tall_stages }
+import ../testing/visits { PaceChange, PaceChanges, Wiggle, Wiggles }
 import ./figures { Figure, figures }
 import ./shot { Shot }
 import ./stage { Stage }
@@ -91,18 +92,11 @@ fn expect_counting_order(film: Film) {
   }
 }
 
-// A hand may hold the fence anywhere, even outside its limits. This is in tenths of a sheep.
-type Reach = Int where 0 <= it <= 220
-type Move = hold(Reach) | let_go | dial(Width)
-type FrameCount = Int where 0 <= it <= 16  // The page hears of a move between two of its frames.
-data Turn { move: Move, pace: Pace?, stay: FrameCount }
-type Turns = List<Turn> where it.size <= 5
-
-fn expect_a_fair_scramble(take film: Film, turns: [Turn]) {
+fn expect_a_fair_scramble(take film: Film, wiggles: [Wiggle]) {
   film.roll(2, :stampede, step_ms: 1)
-  for turn in turns {
+  for wiggle in wiggles {
     before = film.frame()
-    match turn.move {
+    match wiggle.move {
       :hold(tenths) => film.night.hold_fence(F64(tenths) / 10.0)
       :let_go => film.night.release_fence()
       :dial(chosen) => film.night.set_sign(Sign(3, 4, chosen))
@@ -112,7 +106,7 @@ fn expect_a_fair_scramble(take film: Film, turns: [Turn]) {
       if film.shows(at) { expect at.distance_to(before[number]) < 0.000001 }
     }
 
-    film.roll(turn.stay * frame_ms, turn.pace, step_ms: 1)
+    film.roll(wiggle.frames * frame_ms, wiggle.pace, step_ms: 1)
   }
 
   film.night.release_fence()
@@ -126,31 +120,34 @@ test "however the fence is moved, no sheep teleports on the screen, and all end 
   width: Width,
   first_to_jump: Number,
   scrolled_to: Number?,
-  turns: Turns,
+  wiggles: Wiggles,
 ) {
   set_time_limit(120s)
   lookout = scrolled_to.map(number => F64(number))
-  expect_a_fair_scramble(Film(screen, stampede(width, first_to_jump - 1), lookout: lookout), turns)
+  expect_a_fair_scramble(
+    Film(screen, stampede(width, first_to_jump - 1), lookout: lookout),
+    wiggles,
+  )
 }
 
 test "no sheep teleports when a fence that's pushing it turns back" {
   expect_a_fair_scramble(Film(:phone, stampede(13, 0)), [
-    Turn { move: :hold(0), pace: none, stay: each(1..16) },
-    Turn { move: :hold(105), pace: none, stay: 0 },
+    Wiggle { move: :hold(0), pace: none, frames: each(1..16) },
+    Wiggle { move: :hold(105), pace: none, frames: 0 },
   ])
 }
 
 test "no sheep teleports when the fence swings away from where it was going to land" {
   expect_a_fair_scramble(Film(:low_laptop, stampede(4, 0)), [
-    Turn { move: :hold(0), pace: none, stay: 4 },
-    Turn { move: :let_go, pace: none, stay: 12 },
-    Turn { move: :dial(19), pace: none, stay: 0 },
+    Wiggle { move: :hold(0), pace: none, frames: 4 },
+    Wiggle { move: :let_go, pace: none, frames: 12 },
+    Wiggle { move: :dial(19), pace: none, frames: 0 },
   ])
 }
 
 test "no sheep teleports for someone who has scrolled to just above the top" {
   film = Film(:laptop, stampede(19, 357), lookout: 147.0)
-  expect_a_fair_scramble(film, [Turn { move: :hold(0), pace: none, stay: 0 }])
+  expect_a_fair_scramble(film, [Wiggle { move: :hold(0), pace: none, frames: 0 }])
 }
 
 test "after any nudge, each sheep in the picture gets to its new place in small steps" {
@@ -273,24 +270,20 @@ test "on a phone and in a tall window, sheep pour into a pen of 9 over its fence
   expect gatecrashers(stage, Night(Sign(3, 4, 9), head_start: 36), 66, :trot) == []
 }
 
-type Pixels = Int where 100 <= it <= 4000
-type Stay = Int where 0 <= it <= 1500
-type Paces = List<(Pace?, Stay)> where it.size <= 4
-
 test "in any window, at any width and pace, every sheep enters the pen from above" (
-  across: Pixels,
-  down: Pixels,
+  across: CanvasSide,
+  down: CanvasSide,
   width: Width,
   first_to_jump: Number,
   scrolled_to: Number?,
-  paces: Paces,
+  changes: PaceChanges,
 ) {
   set_time_limit(120s)
   (stage, lookout) = (Stage(F64(across), F64(down)), scrolled_to.map(number => F64(number)))
   var night = Night(Sign(3, 4, width), head_start: first_to_jump - 1)
-  for (pace, ms) in [(some(Pace.stampede), 1500)] + paces {
-    for _ in 0..ms / frame_ms {
-      night.advance(frame_ms, pace)
+  for change in [PaceChange { pace: :stampede, stay: 1500 }] + changes {
+    for _ in 0..change.stay / frame_ms {
+      night.advance(frame_ms, change.pace)
       shot = Shot(stage, night, lookout: lookout)
       for figure in figures(night, shot) { expect is_over_or_inside(figure.at, shot) }
     }

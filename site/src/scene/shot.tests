@@ -2,31 +2,22 @@ import ../rules/night { Pace }
 import ../rules/pattern { Sign }
 import ../rules/pen { Number, Width }
 import ../testing/sizes { Screen }
+import ../testing/visits { Viewings }
 import ./watching { Sight, expect_a_smooth_view, expect_the_top_in_view, watch }
-
-// A visitor may move the fence, or hold it between two widths, and then watches at some pace.
-data Turn { width: Width?, is_held: Bool, pace: Pace?, stay: Stay }
-type Visit = List<Turn> where it.size <= 8
-
-table Stay | ms: Int {
-  glance   | 100
-  look     | 700
-  stare    | 2000
-}
 
 test "whatever the paces, pauses and widths, the view follows the top smoothly" (
   screen: Screen,
   width: Width,
   first_to_jump: Number,
-  visit: Visit,
+  viewings: Viewings,
 ) {
   set_time_limit(120s)
   var night = Night(Sign(3, 4, width), head_start: first_to_jump - 1)
   var sights: List<Sight> = [Sight(screen, night)]
-  for turn in visit {
-    if turn.width is some(chosen) { night.hold_fence(F64(chosen) + 0.4) }
-    if not turn.is_held { night.release_fence() }
-    sights += watch(screen, edit night, turn.stay.ms, turn.pace)
+  for viewing in viewings {
+    if viewing.width is some(chosen) { night.hold_fence(F64(chosen) + 0.4) }
+    if not viewing.is_held { night.release_fence() }
+    sights += watch(screen, edit night, viewing.gaze.ms, viewing.pace)
   }
 
   expect_the_top_in_view(sights)

@@ -4,6 +4,7 @@
 import ../scene/stage { Stage }
 
 pub type WindowSize = (Int, Int)
+pub type CanvasSide = Int where 100 <= it <= 4000
 
 // A window, and the canvas that the page has in it. A test in app.tests holds the two together.
 pub table Screen | window: WindowSize | canvas: (F64, F64) {
