@@ -1,12 +1,13 @@
 import test_tabs { css, wait }
 import ./gloating { announced }
-import ./looking { coats_in_row, open_paused, open_street }
+import ./looking { coats_in_row }
+import ./testing/driving { open_page, open_paused }
 
 with test_tabs
 
 test "a sample sets all three numbers, and the address keeps them through a reload" {
   set_time_limit(120s)
-  tab = open_street()
+  tab = open_page()
   tab.click("Zigzags")
   wait(2s)
   expect coats_in_row(tab, 1, 13) == "B...R..B..R.."
@@ -17,7 +18,7 @@ test "a sample sets all three numbers, and the address keeps them through a relo
 }
 
 test "nonsense in the address is ignored" {
-  tab = open_street(each("/?baker=0&barber=7&pen=wide", "/?baker=-3&barber=7&pen=21"))
+  tab = open_page(each("/?baker=0&barber=7&pen=wide", "/?baker=-3&barber=7&pen=21"))
   expect tab.texts(css(".dial b")) == ["3rd", "7th", "9"]
 }
 

@@ -1,11 +1,12 @@
-import test_tabs { BoundingBox, BrowserTab, css, open_blank_tab, wait }
-import ./looking { coats_in_row, letter_for, open_paused, open_street, stage_of }
+import test_tabs { BoundingBox, BrowserTab, css, wait }
+import ./looking { coats_in_row, letter_for, stage_of }
+import ./testing/driving { open_page, open_paused }
 import ./testing/sizes { Screen }
 
 with test_tabs
 
 test "the page opens on threes in red and fours in blue, nine to a row" {
-  tab = open_street()
+  tab = open_page()
   expect coats_in_row(tab, 0, 9) == "..RB.R.BR"
   expect coats_in_row(tab, 1, 9) == "..G..RB.R"
   expect coats_in_row(tab, 3, 9) == "B.R.BR..G"
@@ -16,7 +17,7 @@ fn ribbon_color(tab: BrowserTab) -> Text { letter_for(tab.color_at(css("canvas")
 
 test "whoever has straight columns gloats, until they're spoiled" {
   set_time_limit(120s)
-  tab = open_street()
+  tab = open_page()
   boasts = css("[role=status] p")
   wait(1s)
   expect tab.texts(boasts) == ["The baker gloats: Straight as a baguette!"]
@@ -37,7 +38,7 @@ test "whoever has straight columns gloats, until they're spoiled" {
 test "on a phone, the picture and all the controls fit, and the pattern is the same" {
   set_time_limit(120s)
   (across, down) = each((360, 700), (800, 380))
-  tab = open_street()
+  tab = open_page()
   tab.resize(across, down, pixel_ratio: 2.0)
   wait(400ms)
   expect not tab.overflows_horizontally(css("html"))
@@ -49,7 +50,7 @@ test "on a phone, the picture and all the controls fit, and the pattern is the s
 // If the layout has changed on purpose, put the new sizes in Screen, to test the view at those.
 test "the canvas has the sizes that the frame-by-frame tests assume, even with the longest captions" {
   set_time_limit(120s)
-  tab = open_street(each("/", "/?baker=10&barber=11&pen=2", "/?baker=10&barber=10&pen=19"))
+  tab = open_page(each("/", "/?baker=10&barber=11&pen=2", "/?baker=10&barber=10&pen=19"))
   for screen in Screen.all {
     tab.resize(screen.window.0, screen.window.1)
     box = tab.bounding_box(css("canvas"))
@@ -100,7 +101,7 @@ test "in a small window of any shape, the board leaves the picture two fifths of
 
 test "both fall asleep at the thousandth sheep, and starting over wakes them" {
   set_time_limit(120s)
-  tab = open_street("/?pen=2")
+  tab = open_page("/?pen=2")
   tab.resize(400, 600)
   tab.click("Stampede")
 
@@ -116,10 +117,7 @@ test "both fall asleep at the thousandth sheep, and starting over wakes them" {
 }
 
 test "for someone who wants less motion, the sheep wait to be asked" {
-  tab = open_blank_tab()
-  tab.set_reduced_motion(true)
-  tab.set_frame_rate(5)
-  tab.visit("/")
+  tab = open_page(wants_less_motion: true)
   wait(3s)
   expect tab.texts(css(".tally")) == ["36 of 1000 sheep"] and tab.is_visible("Go on")
 }
@@ -136,13 +134,13 @@ fn inked_digits(tab: BrowserTab, row: F64, column: F64) -> List<Bool> {
 }
 
 test "the second row's numerals begin with 10 and 11" {
-  tab = open_street()
+  tab = open_page()
   expect inked_digits(tab, 1.0, 0.0) == [true, false]
   expect inked_digits(tab, 1.0, 1.0) == [true, true]
 }
 
 test "nothing that a visitor does at random breaks the page" {
   set_time_limit(180s)
-  tab = open_street()
+  tab = open_page()
   tab.run_random_steps(40)
 }

@@ -1,6 +1,6 @@
 // Listens to the notes that the page plays.
 import test_tabs { BrowserTab, css, wait }
-import ./looking { open_paused, open_street, stampede_for, tally_of, wait_for_tally }
+import ./testing/driving { open_page, open_paused, stampede_for, tally_of, wait_for_tally }
 
 // Unless it's stopped, its clock has moved on by a second whenever it's read.
 shared type SilentSpeaker { seconds: F64 = 0.0, is_stopped: Bool = false }
@@ -28,7 +28,7 @@ fn heard_during(steps: fn()) -> List<F64> {
 }
 
 test "sheep 8 to 12 land to blue's note, red's, white's, white's and gold's chord" {
-  tab = open_street()
+  tab = open_page()
   tab.click("Sound")
   tab.click("Start over")
   wait_for_tally(tab, 7)
@@ -37,7 +37,7 @@ test "sheep 8 to 12 land to blue's note, red's, white's, white's and gold's chor
 }
 
 test "sheep that land in the same frame each play their notes" {
-  tab = open_street()
+  tab = open_page()
   tab.click("Sound")
   tab.click("Stampede")
   tab.click("Start over")
@@ -48,7 +48,7 @@ test "sheep that land in the same frame each play their notes" {
 test "at any pace and frame rate, the page plays each landing's coat once, while the sound is on" {
   set_time_limit(240s)
   (pace, frames_a_second) = (each("Amble", "Trot", "Stampede"), each(2, 5, 20))
-  tab = open_street("/?baker=2&barber=3")
+  tab = open_page("/?baker=2&barber=3")
   tab.resize(375, 600)
   tab.set_frame_rate(frames_a_second)
   tab.click("Sound")
@@ -68,7 +68,7 @@ test "at any pace and frame rate, the page plays each landing's coat once, while
 
 // The tally, the boasts and the notes, five times a second, with one of these presses before each.
 fn night_with(presses: [Str]) -> List<(Int, List<Text>, List<F64>)> {
-  tab = open_street()
+  tab = open_page()
   tab.resize(375, 600)
   for button in ["Sound", "Stampede", "Start over"] { tab.click(button) }
   moments = List.filled_by(20, i => {
@@ -98,7 +98,7 @@ fn heard_on_skipping(tab: BrowserTab) -> List<F64> {
 test "skipping a stampede plays just sheep 1000's notes, once, and the next night plays as usual" {
   set_time_limit(120s)
   (baker, notes, third) = each((3, blue_note, red_note), (5, gold_chord, white_note))
-  tab = open_street("/?baker={baker}")
+  tab = open_page("/?baker={baker}")
   tab.resize(375, 600)
   for button in ["Sound", "Stampede"] { tab.click(button) }
   wait(2s)
@@ -115,7 +115,7 @@ test "skipping a stampede plays just sheep 1000's notes, once, and the next nigh
 
 test "skipping plays sheep 1000 alone from an empty pen too, and nothing if the sound is off" {
   set_time_limit(120s)
-  tab = open_street()
+  tab = open_page()
   expect heard_on_skipping(tab) == []
   for button in ["Start over", "Sound"] { tab.click(button) }
   expect tally_of(tab) == 0 and heard_on_skipping(tab) == blue_note
@@ -137,7 +137,7 @@ fn loudness_during(steps: fn()) -> List<F64> {
 }
 
 test "at Amble, a white sheep and a gold one each have their full loudness" {
-  tab = open_street("/?baker=2&barber=2")
+  tab = open_page("/?baker=2&barber=2")
   for button in ["Amble", "Start over", "Sound"] { tab.click(button) }
   expect loudness_during(() => wait_for_tally(tab, 2)) == [0.05, 0.1, 0.09, 0.08, 0.05]
 }
@@ -157,7 +157,7 @@ test "quick presses don't start two chords together, and the last is still heard
 }
 
 test "sheep that land while the speaker's clock stands still share one gold chord's loudness" {
-  tab = open_street("/?baker=2&barber=2")
+  tab = open_page("/?baker=2&barber=2")
   tab.resize(375, 600)
   for button in ["Stampede", "Start over", "Sound"] { tab.click(button) }
   wait(2s)

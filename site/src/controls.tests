@@ -1,18 +1,16 @@
 import test_tabs { BrowserTab, css, wait }
 import ./gloating { announced, read_faces, read_from_afar }
-import ./looking {
-  coat_at, coats_in_row, letter_for, open_paused, open_street, rows_in_picture, sharpen, stage_of,
-  stampede_for, tally_of,
-}
+import ./looking { coat_at, coats_in_row, letter_for, rows_in_picture, stage_of }
 import ./paint/overview { coats_on_boards, coats_up_to }
 import ./paint/ribbons { read_ribbons }
 import ./paint/sheep { expect_row }
 import ./rules/pattern { Sign }
+import ./testing/driving { open_page, open_paused, sharpen, stampede_for, tally_of }
 
 with test_tabs
 
 test "a new count repaints the sheep that are already in the pen" {
-  tab = open_street()
+  tab = open_page()
   tab.click("Decrease the baker's count")
   tab.click("Increase the barber's count")
   wait(1s)
@@ -26,7 +24,7 @@ test "a new count repaints the sheep that are already in the pen" {
 }
 
 test "a narrower pen lines up the barber's sheep instead" {
-  tab = open_street()
+  tab = open_page()
   tab.click("Decrease the pen's width")
   wait(2s)
   expect List.filled_by(3, row => coats_in_row(tab, row, 8)) == ["..RB.R.B", "R..G..RB", ".R.BR..G"]
@@ -50,7 +48,7 @@ test "a sample leaves the page paused, and shows as pressed just while the numbe
 
 test "each dial stops at its ends" {
   set_time_limit(120s)
-  tab = open_street()
+  tab = open_page()
   for (button, clicks) in [
     ("Decrease the baker's count", 1),
     ("Increase the barber's count", 8),
@@ -65,7 +63,7 @@ test "each dial stops at its ends" {
 }
 
 test "a pause lets the jumpers land, and choosing a pace ends it" {
-  tab = open_street()
+  tab = open_page()
   wait(2s)
   tab.click("Pause")
   wait(3s)
@@ -81,7 +79,7 @@ test "a pause lets the jumpers land, and choosing a pace ends it" {
 }
 
 test "starting over empties the pen, keeps the counts and counts from 1" {
-  tab = open_street()
+  tab = open_page()
   tab.click("Decrease the baker's count")
   tab.click("Pause")
   tab.click("Start over")
@@ -93,7 +91,7 @@ test "starting over empties the pen, keeps the counts and counts from 1" {
 }
 
 test "the sound is off until it's asked for, and the count goes on while it plays" {
-  tab = open_street()
+  tab = open_page()
   expect tab.attribute("Sound", "aria-pressed") == "false"
   tab.click("Sound")
   wait(5s)
@@ -102,7 +100,7 @@ test "the sound is off until it's asked for, and the count goes on while it play
 }
 
 test "the baker's minus button keeps the focus at 2, and Tab goes on to his plus button" {
-  tab = open_street()
+  tab = open_page()
   minus = "Decrease the baker's count"
   tab.press_in(minus, "enter")
   tab.press("enter")
@@ -114,7 +112,7 @@ test "the baker's minus button keeps the focus at 2, and Tab goes on to his plus
 
 test "Pause keeps the focus when the thousandth sheep lands, and then does nothing" {
   set_time_limit(120s)
-  tab = open_street("/?pen=2")
+  tab = open_page("/?pen=2")
   tab.resize(400, 600)
   tab.click("Stampede")
   tab.focus("Pause")
@@ -163,7 +161,7 @@ test "To dawn ends a paused night at once, and the baker's ribbon keeps flying" 
 
 test "To dawn fills the boards for someone who has stepped back, and leaves the settings alone" {
   set_time_limit(120s)
-  tab = open_street("/?baker=6&barber=7&pen=13")
+  tab = open_page("/?baker=6&barber=7&pen=13")
   tab.resize(1366, 650)
   tab.click("Step back")
   wait(1s)

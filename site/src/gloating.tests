@@ -1,15 +1,16 @@
 // Who gloats, going by the ribbons, the keepers' faces and what a screen reader is told.
 import test_tabs { BrowserTab, css, wait }
-import ./paint/sheep { expect_row }
-import ./looking {
-  coat_at, coats_in_row, open_paused, rows_in_picture, sharpen, stage_of, tally_of, wait_for_tally,
-}
-import ./paint/overview { coats_on_boards, step_back_at_dawn }
+import ./looking { coat_at, coats_in_row, rows_in_picture, stage_of }
+import ./paint/overview { coats_on_boards }
 import ./paint/ribbons { read_ribbons, read_ribbons_at }
+import ./paint/sheep { expect_row }
 import ./rules/counts { Keeper }
 import ./rules/motion { Point }
 import ./scene/flying { between_the_portraits, portrait_at, ribbon_strip }
 import ./scene/poses { Attitude }
+import ./testing/driving {
+  open_paused, sharpen, stampede_to_dawn, step_back_in, tally_of, wait_for_tally,
+}
 
 with test_tabs
 
@@ -184,7 +185,9 @@ test "stepped back, the faces and ribbons follow the usual rules" {
 
 test "stepped back at dawn, both are asleep, and the barber gloats in his sleep" {
   set_time_limit(240s)
-  tab = step_back_at_dawn("/?pen=10", 1280, 800)
+  tab = open_paused("/?pen=10")
+  stampede_to_dawn(tab)
+  step_back_in(tab, :laptop)
   sharpen(tab)
   expect read_from_afar(tab) == ([:asleep, :asleep], [])
   for time in [500ms, 1300ms] {

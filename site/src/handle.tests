@@ -1,12 +1,12 @@
-import test_tabs { BoundingBox, BrowserTab, css, open_blank_tab, wait }
-import ./looking { coats_in_row, open_street, rows_in_picture, stage_of }
+import test_tabs { BoundingBox, BrowserTab, css, wait }
+import ./looking { coats_in_row, rows_in_picture, stage_of }
 import ./paint/ribbons { lettering_in_pixels, read_ribbons_at }
 import ./paint/sheep { expect_row }
 import ./rules/night { Night }
 import ./rules/pattern { Sign }
-import ./rules/pen { Width }
 import ./scene/flying { placing_of }
 import ./scene/shot { Shot }
+import ./testing/driving { open_page, skip_to_dawn }
 import ./testing/sizes { mouse_windows, touch_windows }
 
 with test_tabs
@@ -30,7 +30,7 @@ fn pull_to(tab: BrowserTab, span: F64) {
 
 test "the fence follows a drag, and the sheep take time to reach their new places" {
   set_time_limit(120s)
-  tab = open_street()
+  tab = open_page()
   tab.resize(each(1280, 420), 800)
   wait(200ms)
   start = tab.bounding_box(fence).x
@@ -47,7 +47,7 @@ test "the fence follows a drag, and the sheep take time to reach their new place
 }
 
 test "Escape puts the fence back" {
-  tab = open_street()
+  tab = open_page()
   pull_to(tab, 5.0)
   expect width_shown(tab) == "5"
   tab.press("escape")
@@ -56,7 +56,7 @@ test "Escape puts the fence back" {
 }
 
 test "each arrow key moves the fence by one sheep, however quickly they come" {
-  tab = open_street()
+  tab = open_page()
   tab.resize(each(1280, 360), 800)
   tab.focus(fence)
   for (key, width) in [
@@ -69,7 +69,7 @@ test "each arrow key moves the fence by one sheep, however quickly they come" {
 }
 
 test "an interrupted touch puts the fence back too" {
-  tab = open_street()
+  tab = open_page()
   start = tab.bounding_box(fence).x
   tab.finger_down(fence, 24.0, 100.0)
   tab.finger_move(fence, 24.0 + pixels_between(tab, 9.0, 6.4), 100.0)
@@ -81,7 +81,7 @@ test "an interrupted touch puts the fence back too" {
 }
 
 test "moving the fence on a tablet doesn't resize the picture" {
-  tab = open_street()
+  tab = open_page()
   tab.resize(768, 1024)
   before = tab.bounding_box(css("canvas"))
   pull_to(tab, 12.0)
@@ -90,7 +90,7 @@ test "moving the fence on a tablet doesn't resize the picture" {
 }
 
 test "stepping back lets go of a fence that's held between two widths" {
-  tab = open_street()
+  tab = open_page()
   start = tab.bounding_box(fence).x
   pull_to(tab, 11.7)
   tab.press_in("Step back", "enter")
@@ -98,17 +98,6 @@ test "stepping back lets go of a fence that's held between two widths" {
   tab.press_in("Step back", "enter")
   wait(1s)
   expect (tab.bounding_box(fence).x - start).is_near(pixels_between(tab, 9.0, 12.0), 2.0)
-}
-
-fn open_at_dawn(across: Int, down: Int, width: Width, has_touch: Bool = true) -> BrowserTab {
-  tab = open_blank_tab()
-  if has_touch { tab.add_touch_screen() }
-  tab.set_frame_rate(4)
-  tab.resize(across, down)
-  tab.visit("/?pen={width}")
-  tab.fire_event("To dawn", "click")
-  wait(500ms)
-  tab
 }
 
 // The knob isn't an element, so this goes by its size in style.css, when it's under the pointer.
@@ -143,8 +132,8 @@ fn expect_all_in_sight(tab: BrowserTab, across: Int, down: Int, shot: Shot) {
 
 test "on a phone that has scrolled down, the knob can be dragged to a pen of 3 and back" {
   set_time_limit(120s)
-  tab = open_at_dawn(390, 800, 9)
-  tab.resize(390, 800, pixel_ratio: 3.0)
+  tab = open_page(window: (390, 800), pixel_ratio: 3.0, has_touch: true)
+  skip_to_dawn(tab)
   tab.finger_down(css("canvas"), 100.0, 500.0)
   tab.finger_move(css("canvas"), 100.0, 100.0)
   tab.finger_up()
@@ -171,7 +160,8 @@ test "ten rows down a narrow pen, the knob and the button each take a touch" {
   set_time_limit(120s)
   (across, down) = each((360, 740), (430, 900), (667, 375))
   width = each(2, 3, 4)
-  tab = open_at_dawn(across, down, width)
+  tab = open_page("/?pen={width}", window: (across, down), has_touch: true)
+  skip_to_dawn(tab)
   stage = stage_of(tab)
   tab.scroll_by(css("canvas"), 0.0, 10.0 * 0.78 * stage.sheep_width(F64(width)) * stage.scale)
   touch(tab, knob_in(tab, across))
@@ -186,7 +176,8 @@ test "in any window, at any width and scroll, the knob and the button are in sig
   set_time_limit(240s)
   windows = touch_windows + mouse_windows
   (across, down) = windows[each(0..windows.size)]
-  tab = open_at_dawn(across, down, 2, has_touch: touch_windows.has((across, down)))
+  tab = open_page("/?pen=2", window: (across, down), has_touch: touch_windows.has((across, down)))
+  skip_to_dawn(tab)
   for width in [2, 3, 5, 12, 20] {
     while width_shown(tab) != "{width}" { tab.fire_event("Increase the pen's width", "click") }
     wait(500ms)  // The fence glides to its new place.

@@ -1,5 +1,5 @@
 // Reads the picture back from the canvas's pixels.
-import test_tabs { BrowserTab, TestColor, css, open_blank_tab, wait }
+import test_tabs { BrowserTab, TestColor, css }
 import ./rules/night { Night }
 import ./rules/pattern { Sign }
 import ./rules/pen { Width }
@@ -69,50 +69,4 @@ pub fn color_on(tab: BrowserTab, stage: Stage, figure: Figure, x: F64, y: F64) -
 
 pub fn coat_at(tab: BrowserTab, stage: Stage, figure: Figure) -> Str {
   letter_for(color_on(tab, stage, figure, -8.0, -21.0))
-}
-
-// Opens the page with few frames a second, which keeps tests quick, and lets it draw the first.
-pub fn open_street(address: Str = "/") -> BrowserTab {
-  tab = open_blank_tab()
-  tab.set_frame_rate(5)
-  tab.visit(address)
-  wait(450ms)
-  tab
-}
-
-// The line hasn't begun to move, so a test knows just how far it goes.
-pub fn open_paused(address: Str) -> BrowserTab {
-  tab = open_blank_tab()
-  tab.set_reduced_motion(true)
-  tab.set_frame_rate(5)
-  tab.visit(address)
-  wait(450ms)
-  tab
-}
-
-// Lets 14 sheep jump each second, and waits for them to land. A small window is quicker to paint.
-pub fn stampede_for(tab: BrowserTab, time: Duration) {
-  tab.resize(375, 600)
-  tab.click("Stampede")
-  wait(time)
-  tab.click("Pause")
-  wait(2s)
-  tab.resize(1280, 800)
-  wait(400ms)
-}
-
-// Doubles the pixels, so that a stroke of the brush is wide enough to find.
-pub fn sharpen(tab: BrowserTab) {
-  tab.resize(1280, 800, pixel_ratio: 2.0)
-  wait(400ms)
-}
-
-pub fn tally_of(tab: BrowserTab) -> Int {
-  tab.texts(css(".tally"))[0].cut(' ').0.to_int() else panic("the night is over")
-}
-
-// Looks five times a second, and stops as soon as it sees this tally.
-pub fn wait_for_tally(tab: BrowserTab, count: Int) {
-  while tally_of(tab) < count { wait(200ms) }
-  expect tally_of(tab) == count
 }

@@ -1,9 +1,7 @@
 // Opens the files that "Save" gives, and reads them back from their pixels.
 import gzip
 import test_tabs { BrowserTab, TestColor, TestFile, becomes_true, wait }
-import ./looking {
-  letter_for, open_paused, pixel_on, sharpen, stampede_for, tally_of, wait_for_tally,
-}
+import ./looking { letter_for, pixel_on }
 import ./paint/alphabet { width_of }
 import ./paint/lettering { script }
 import ./paint/overview { coats_up_to }
@@ -12,6 +10,7 @@ import ./paint/sheep { dot_xs, dot_ys, dots_on, nearest_digit }
 import ./rules/night { Night }
 import ./rules/pattern { Sign }
 import ./scene/overview as boards { read_boards }
+import ./testing/driving { open_paused, sharpen, stampede_for, tally_of, wait_for_tally }
 
 with test_tabs
 

@@ -1,31 +1,24 @@
 import test_tabs { BoundingBox, BrowserTab, css, wait }
-import ./looking {
-  coats_in_row, letter_for, open_paused, open_street, stage_of, stampede_for, tally_of,
-}
+import ./looking { coats_in_row, letter_for, stage_of }
 import ./paint/ribbons { read_ribbons_at }
 import ./rules/night { Night }
 import ./rules/pattern { Sign }
 import ./scene/flying { placing_of }
 import ./scene/shot { Shot }
+import ./testing/driving {
+  grow_a_tall_heap, open_page, open_paused, skip_to_dawn, stampede_for, tally_of,
+}
 import ./testing/sizes { Screen, scrolling_windows }
 
 with test_tabs
-
-// Opens on a pen that's three wide, and lets the heap grow well past the top of the screen.
-fn open_tall_heap() -> BrowserTab {
-  tab = open_street()
-  tab.press_in("The pen's fence", "home")
-  tab.press("right")
-  wait(5s)
-  tab
-}
 
 fn shows_the_first_rows(tab: BrowserTab) -> Bool {
   List.filled_by(5, row => coats_in_row(tab, row - 1, 3)) == ["   ", "..R", "B.R", ".BR", "..G"]
 }
 
 test "the view rises with the heap, but stays where it's scrolled to" {
-  tab = open_tall_heap()
+  tab = open_page()
+  grow_a_tall_heap(tab)
   expect not shows_the_first_rows(tab)
   tab.scroll_by(css("canvas"), 0.0, 5000.0)
   wait(2s)
@@ -36,7 +29,8 @@ test "the view rises with the heap, but stays where it's scrolled to" {
 }
 
 test "a drag or a key looks down the heap, and going back up lets the view follow again" {
-  tab = open_tall_heap()
+  tab = open_page()
+  grow_a_tall_heap(tab)
   tab.finger_down(css("canvas"), 200.0, 500.0)
   tab.finger_move(css("canvas"), 200.0, 400.0)
   expect tab.is_visible("Back to the top")
@@ -48,7 +42,8 @@ test "a drag or a key looks down the heap, and going back up lets the view follo
 }
 
 test "after starting over there's nowhere to scroll, and the view follows the new heap" {
-  tab = open_tall_heap()
+  tab = open_page()
+  grow_a_tall_heap(tab)
   tab.scroll_by(css("canvas"), 0.0, 5000.0)
   tab.click("Start over")
   wait(200ms)
@@ -60,7 +55,8 @@ test "after starting over there's nowhere to scroll, and the view follows the ne
 }
 
 test "once a wider pen has brought the top into view, the view follows it again" {
-  tab = open_tall_heap()
+  tab = open_page()
+  grow_a_tall_heap(tab)
   tab.scroll_by(css("canvas"), 0.0, 5000.0)
   tab.press_in("The pen's fence", "end")
   wait(2s)
@@ -85,7 +81,7 @@ fn shows_the_awning(tab: BrowserTab) -> Bool {
 
 test "a stampede in a low window shows the awning, before and after a visit to sheep 1" {
   set_time_limit(120s)
-  tab = open_street("/?pen=3")
+  tab = open_page("/?pen=3")
   tab.resize(1366, 650)
   tab.click("Stampede")
   wait(6s)
@@ -99,7 +95,8 @@ test "a stampede in a low window shows the awning, before and after a visit to s
 }
 
 test "the wheel scrolls the heap while the pointer is still on the fence" {
-  tab = open_tall_heap()
+  tab = open_page()
+  grow_a_tall_heap(tab)
   tab.scroll_by("The pen's fence", 0.0, 5000.0)
   wait(200ms)
   expect shows_the_first_rows(tab)
@@ -114,7 +111,8 @@ fn pixels_scrolled(tab: BrowserTab, scroll: fn()) -> F64 {
 
 test "the wheel scrolls just as far over everything that's in the picture" {
   set_time_limit(120s)
-  tab = open_tall_heap()
+  tab = open_page()
+  grow_a_tall_heap(tab)
   tab.click("Pause")
   wait(2s)
   tab.scroll_by(css("canvas"), 0.0, 10.0)
@@ -128,7 +126,8 @@ test "the wheel scrolls just as far over everything that's in the picture" {
 }
 
 test "in a small window, an arrow key scrolls by a tenth of the picture" {
-  tab = open_tall_heap()
+  tab = open_page()
+  grow_a_tall_heap(tab)
   tab.resize(375, 600)
   wait(200ms)
   expect pixels_scrolled(tab, () => tab.press_in(css("canvas"), "down")).is_near(33.2, 1.0)
@@ -136,7 +135,8 @@ test "in a small window, an arrow key scrolls by a tenth of the picture" {
 
 test "at any scale, a key, the wheel and a finger each scroll as far as they should" {
   set_time_limit(240s)
-  tab = open_tall_heap()
+  tab = open_page()
+  grow_a_tall_heap(tab)
   canvas = css("canvas")
   for (across, down) in Screen.all.map(screen => screen.window) + [(2200, 1200)] {
     tab.resize(across, down)
@@ -152,7 +152,8 @@ test "at any scale, a key, the wheel and a finger each scroll as far as they sho
 }
 
 test "after Enter on Back to the top, the picture has the focus, and Down scrolls it again" {
-  tab = open_tall_heap()
+  tab = open_page()
+  grow_a_tall_heap(tab)
   tab.scroll_by(css("canvas"), 0.0, 5000.0)
   tab.press_in("Back to the top", "enter")
   expect not tab.is_visible("Back to the top") and tab.is_focused(css("canvas"))
@@ -164,7 +165,8 @@ test "however Back to the top goes, the picture gets the focus only if that butt
   (button, canvas) = ("Back to the top", css("canvas"))
   holder = each(button, "Sound")
   way = each("press", "wheel", "wider pen", "step back", "new night")
-  tab = open_tall_heap()
+  tab = open_page()
+  grow_a_tall_heap(tab)
   tab.scroll_by(canvas, 0.0, 5000.0)
   tab.focus(holder)
 
@@ -186,7 +188,8 @@ test "however Back to the top goes, the picture gets the focus only if that butt
 test "no button drops the focus, however often it's pressed" {
   set_time_limit(960s)
   key = each("enter", "space")
-  tab = open_tall_heap()
+  tab = open_page()
+  grow_a_tall_heap(tab)
   tab.resize(375, 600)  // A small window is quicker to paint.
   tab.press_in(css("canvas"), "down")
   var pressed = Set<Text>()
@@ -231,7 +234,9 @@ test "stepping back puts away the fence and the scrolling, and returning finds t
 
 test "returning finds the top, for someone who hadn't scrolled or has started over" {
   set_time_limit(120s)
-  (tab, starts_over) = (open_tall_heap(), each(false, true))
+  starts_over = each(false, true)
+  tab = open_page()
+  grow_a_tall_heap(tab)
   if starts_over { tab.scroll_by(css("canvas"), 0.0, 5000.0) }
   tab.click("Step back")
   if starts_over { tab.click("Start over") }
@@ -259,18 +264,11 @@ test "a wide pen that comes and goes while stepped back doesn't lose the place" 
 // How far the page itself has scrolled.
 fn page_offset(tab: BrowserTab) -> F64 { -tab.bounding_box(css("canvas")).y }
 
-fn zoomed_at_dawn(across: Int, down: Int) -> BrowserTab {
-  tab = open_street()
-  tab.click("To dawn")
-  tab.resize(across, down, pixel_ratio: 1366.0 / F64(across))
-  wait(1s)
-  tab
-}
-
 test "at 200% and 300% zoom, three notches move the heap, and leave the page and the boast" {
   set_time_limit(120s)
-  (across, down) = each((683, 325), (455, 217))
-  tab = zoomed_at_dawn(across, down)
+  (window, zoom) = each(((683, 325), 2.0), ((455, 217), 3.0))
+  tab = open_page(window: window, pixel_ratio: zoom)
+  skip_to_dawn(tab)
   for _ in 0..3 { tab.scroll_by(css("canvas"), 0.0, 100.0) }
   wait(200ms)
   expect page_offset(tab) == 0.0 and tab.is_visible("Back to the top")
@@ -282,14 +280,16 @@ test "at 200% and 300% zoom, three notches move the heap, and leave the page and
 }
 
 test "at 200% zoom, the page is no taller than the window" {
-  tab = zoomed_at_dawn(683, 325)
+  tab = open_page(window: (683, 325), pixel_ratio: 2.0)
+  skip_to_dawn(tab)
   tab.click("Step back")
   tab.scroll_by(css("canvas"), 0.0, 300.0)
   expect page_offset(tab) == 0.0
 }
 
 test "stepped back at 300% zoom, the wheel over the picture goes on down to Save" {
-  tab = zoomed_at_dawn(455, 217)
+  tab = open_page(window: (455, 217), pixel_ratio: 3.0)
+  skip_to_dawn(tab)
   tab.fire_event("Step back", "click")
   tab.scroll_by(css("canvas"), 0.0, 100.0)
   expect page_offset(tab) == 100.0

@@ -1,10 +1,11 @@
 import test_tabs { BrowserTab, css, wait }
-import ../looking { coat_at, letter_for, open_paused, stage_of }
+import ../looking { coat_at, letter_for, stage_of }
 import ../rules/night { Night }
 import ../rules/pattern { Sign }
 import ../rules/pen { Number, Width }
 import ../scene/figures { figures }
 import ../scene/watching { Sight }
+import ../testing/driving { open_paused }
 import ../testing/sizes { Screen }
 import ./ribbons { sheep_reach }
 

@@ -1,9 +1,10 @@
 // Reads the whole sign back from the canvas.
-import test_tabs { BrowserTab, css, wait }
-import ../looking { coat_at, color_on, letter_for, open_paused, stage_of, stampede_for, tally_of }
+import test_tabs { BrowserTab, wait }
+import ../looking { coat_at, color_on, letter_for, stage_of }
 import ../rules/pattern { Sign }
 import ../rules/pen { Width }
 import ../scene/figures { Figure }
+import ../testing/driving { open_paused, stampede_to_dawn, step_back_in, tally_of }
 import ./picture { coat_by_arithmetic }
 import ./sheep { dot_xs, dot_ys, is_ink, nearest_digit }
 
@@ -61,19 +62,11 @@ fn read_small_number(tab: BrowserTab, stage: Stage, place: Figure) -> Text {
   number
 }
 
-pub fn step_back_at_dawn(address: Str, across: Int, down: Int) -> BrowserTab {
-  tab = open_paused(address)
-  stampede_for(tab, Duration.from_ms((1000 - tally_of(tab)) * 1000 / 14 + 200))
-  expect tab.texts(css(".tally")) == ["Asleep at last"]
-  tab.resize(across, down)
-  tab.click("Step back")
-  wait(400ms)
-  tab
-}
-
 test "the zigzags show at dawn on a low laptop, with a number on every sheep" {
   set_time_limit(240s)
-  tab = step_back_at_dawn("/?baker=6&barber=7&pen=13", 1366, 650)
+  tab = open_paused("/?baker=6&barber=7&pen=13")
+  stampede_to_dawn(tab)
+  step_back_in(tab, :low_laptop)
   (stage, places, coats) = (stage_of(tab), places_on(tab, 13), coats_on_boards(tab, 13))
   expect coats == coats_up_to(1000, Sign(6, 7, 13))
   expect "RBG.".bytes.map(letter => coats.bytes.count(it => it == letter)) == [143, 119, 23, 715]
@@ -88,7 +81,9 @@ test "the zigzags show at dawn on a low laptop, with a number on every sheep" {
 
 test "a pen of 2 shows all thousand on a phone" {
   set_time_limit(240s)
-  tab = step_back_at_dawn("/?pen=2", 390, 800)
+  tab = open_paused("/?pen=2")
+  stampede_to_dawn(tab)
+  step_back_in(tab, :phone)
   expect coats_on_boards(tab, 2) == coats_up_to(1000, Sign(3, 4, 2))
 }
 
@@ -108,7 +103,9 @@ test "sheep 37 appears on top of 28 when the tally says 37, and no sooner" {
 
 test "after two quick nudges at dawn, the sheep travel to boards that are 8 wide" {
   set_time_limit(240s)
-  tab = step_back_at_dawn("/?pen=10", 1366, 650)
+  tab = open_paused("/?pen=10")
+  stampede_to_dawn(tab)
+  step_back_in(tab, :low_laptop)
   stage = stage_of(tab)
   var night = Night(Sign(3, 4, 10), head_start: 1000)
   for (width, tenths) in [(9, 5), (8, 13)] {

@@ -1,9 +1,10 @@
 // Reads the whole heap back from the canvas, long after the view has left the ground.
 import test_tabs { BrowserTab, css, wait }
-import ../looking { coat_at, open_paused, rows_in_picture, stage_of, stampede_for }
+import ../looking { coat_at, rows_in_picture, stage_of }
 import ../rules/pattern { Sign }
 import ../rules/pen { narrowest, widest }
 import ../rules/samples { Sample }
+import ../testing/driving { open_paused, stampede_for }
 import ../testing/sizes { Screen }
 
 with test_tabs

@@ -1,6 +1,6 @@
 // Reads the ribbons' words back from the canvas.
 import test_tabs { BoundingBox, BrowserTab, TestColor, css, wait }
-import ../looking { coat_at, open_paused, sharpen, stage_of, stampede_for, tally_of }
+import ../looking { coat_at, stage_of }
 import ../rules/counts { Keeper }
 import ../rules/motion { Point }
 import ../rules/night { Night, Pace }
@@ -11,6 +11,7 @@ import ../scene/flying { placing_of }
 import ../scene/shot { Shot }
 import ../scene/stage { Stage }
 import ../scene/watching { frame_ms }
+import ../testing/driving { open_paused, sharpen, stampede_for, tally_of }
 import ../testing/sizes { RibbonStageIndex, Screen, ribbon_stages, tall_stages }
 import ../testing/visits { Drags }
 import ./alphabet { glyph_of }

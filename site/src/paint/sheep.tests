@@ -1,14 +1,13 @@
 // Reads the sheep's numbers back from the canvas, a digit at a time.
 import test_tabs { BrowserTab, css, wait }
-import ../looking {
-  coat_at, color_on, open_paused, rows_in_picture, sharpen, stage_of, stampede_for,
-}
+import ../looking { coat_at, color_on, rows_in_picture, stage_of }
 import ../rules/counts { Keeper }
 import ../rules/night { Night, Pace }
 import ../rules/pattern { Sign }
 import ../scene/figures { figures }
 import ../scene/shot { Shot }
 import ../scene/stage { Stage }
+import ../testing/driving { open_paused, sharpen, stampede_for }
 
 with test_tabs
 
