@@ -1,7 +1,7 @@
 import test_tabs { css, wait }
-import ./gloating { announced }
-import ./looking { coats_in_row }
+import ./testing/boasting { announced }
 import ./testing/driving { open_page, open_paused }
+import ./testing/looking { coats_in_row }
 
 with test_tabs
 

@@ -1,6 +1,6 @@
 import test_tabs { BoundingBox, BrowserTab, css, wait }
-import ./looking { coats_in_row, letter_for, stage_of }
 import ./testing/driving { open_page, open_paused }
+import ./testing/looking { coats_in_row, letter_for, stage_of }
 import ./testing/sizes { Screen }
 
 with test_tabs

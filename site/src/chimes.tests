@@ -1,5 +1,6 @@
 // Listens to the notes that the page plays.
-import test_tabs { BrowserTab, css, wait }
+import test_tabs { BrowserTab, wait }
+import ./testing/boasting { announced }
 import ./testing/driving { open_page, open_paused, stampede_for, tally_of, wait_for_tally }
 
 // Unless it's stopped, its clock has moved on by a second whenever it's read.
@@ -75,7 +76,7 @@ fn night_with(presses: [Str]) -> List<(Int, List<Text>, List<F64>)> {
     if not presses.is_empty() { tab.press_in(presses[i % presses.size], "space") }
     if i == 12 { tab.click("Decrease the pen's width") }
     heard = heard_during(() => wait(200ms))
-    (tally_of(tab), tab.texts(css("[role=status] p")), heard)
+    (tally_of(tab), announced(tab), heard)
   })
 
   expect tab.downloads().is_empty() == presses.is_empty()

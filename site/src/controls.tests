@@ -1,11 +1,12 @@
 import test_tabs { BrowserTab, css, wait }
-import ./gloating { announced, read_faces, read_from_afar }
-import ./looking { coat_at, coats_in_row, letter_for, rows_in_picture, stage_of }
-import ./paint/overview { coats_on_boards, coats_up_to }
-import ./paint/ribbons { read_ribbons }
-import ./paint/sheep { expect_row }
 import ./rules/pattern { Sign }
+import ./testing/boasting { announced, read_faces, read_from_afar, read_ribbons }
+import ./testing/digits { expect_row }
 import ./testing/driving { open_page, open_paused, sharpen, stampede_for, tally_of }
+import ./testing/looking {
+  coat_at, coats_in_row, coats_up_to, letter_for, rows_in_picture, stage_of,
+}
+import ./testing/whole_sign { coats_on_boards }
 
 with test_tabs
 

@@ -1,54 +1,15 @@
 // Who gloats, going by the ribbons, the keepers' faces and what a screen reader is told.
 import test_tabs { BrowserTab, css, wait }
-import ./looking { coat_at, coats_in_row, rows_in_picture, stage_of }
-import ./paint/overview { coats_on_boards }
-import ./paint/ribbons { read_ribbons, read_ribbons_at }
-import ./paint/sheep { expect_row }
-import ./rules/counts { Keeper }
-import ./rules/motion { Point }
-import ./scene/flying { between_the_portraits, portrait_at, ribbon_strip }
-import ./scene/poses { Attitude }
+import ./scene/flying { ribbon_strip }
+import ./testing/boasting { announced, read_faces, read_from_afar, read_ribbons }
+import ./testing/digits { expect_row }
 import ./testing/driving {
   open_paused, sharpen, stampede_to_dawn, step_back_in, tally_of, wait_for_tally,
 }
+import ./testing/looking { coat_at, coats_in_row, rows_in_picture, stage_of }
+import ./testing/whole_sign { coats_on_boards }
 
 with test_tabs
-
-// Tells a face by the white of an eye, and by how far the mouth is open. A sleeper's lamp is out.
-fn read_face(tab: BrowserTab, at: Point, size: F64) -> Attitude {
-  stage = stage_of(tab)
-  colors = [(-13.5, -6.0), (-1.6, 23.0), (0.0, 27.0), (38.0, -30.0)].map(((across, down)) => {
-    (x, y) = (at.x + size * across, at.y + size * down)
-    tab.color_at(css("canvas"), x * stage.scale, y * stage.scale)
-  })
-
-  if colors[3].b > colors[3].r + 40 { return :asleep }
-  if colors[0].b < 220 { return :gloating }
-  if colors[1].g > 80 { return :sulking }
-  if colors[2].g > 80 { :counting } else { :aghast }
-}
-
-pub fn read_faces(tab: BrowserTab) -> (Attitude, Attitude) {
-  stage = stage_of(tab)
-  faces = Keeper.all.map(keeper => {
-    read_face(tab, Point { x: stage.shop_x(keeper) - 14.0, y: stage.lane_y - 116.0 }, 1.0)
-  })
-
-  (faces[0], faces[1])
-}
-
-// The faces and the ribbons, for someone who has stepped back.
-pub fn read_from_afar(tab: BrowserTab) -> (List<Attitude>, List<Text>) {
-  stage = stage_of(tab)
-  faces = Keeper.all.map(keeper => {
-    at = portrait_at(keeper, stage)
-    read_face(tab, Point { ..at, y: at.y + 10.0 }, 0.88)
-  })
-
-  (faces, read_ribbons_at(tab, boast => between_the_portraits(boast, stage)))
-}
-
-pub fn announced(tab: BrowserTab) -> List<Text> { tab.texts(css("[role=status] p")) }
 
 fn expect_no_gloating(tab: BrowserTab) {
   expect announced(tab) == []

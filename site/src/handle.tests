@@ -1,12 +1,12 @@
 import test_tabs { BoundingBox, BrowserTab, css, wait }
-import ./looking { coats_in_row, rows_in_picture, stage_of }
-import ./paint/ribbons { lettering_in_pixels, read_ribbons_at }
-import ./paint/sheep { expect_row }
 import ./rules/night { Night }
 import ./rules/pattern { Sign }
 import ./scene/flying { placing_of }
 import ./scene/shot { Shot }
+import ./testing/boasting { lettering_in_pixels, read_ribbons_at }
+import ./testing/digits { expect_row }
 import ./testing/driving { open_page, skip_to_dawn }
+import ./testing/looking { coats_in_row, rows_in_picture, stage_of }
 import ./testing/sizes { mouse_windows, touch_windows }
 
 with test_tabs

@@ -1,16 +1,15 @@
 // Opens the files that "Save" gives, and reads them back from their pixels.
 import gzip
 import test_tabs { BrowserTab, TestColor, TestFile, becomes_true, wait }
-import ./looking { letter_for, pixel_on }
 import ./paint/alphabet { width_of }
 import ./paint/lettering { script }
-import ./paint/overview { coats_up_to }
-import ./paint/ribbons { read_boasts, read_ribbons, stroke_starts }
-import ./paint/sheep { dot_xs, dot_ys, dots_on, nearest_digit }
 import ./rules/night { Night }
 import ./rules/pattern { Sign }
-import ./scene/overview as boards { read_boards }
+import ./testing/boasting { read_boasts, read_ribbons, stroke_starts }
+import ./testing/digits { dot_xs, dot_ys, dots_on, nearest_digit }
 import ./testing/driving { open_paused, sharpen, stampede_for, tally_of, wait_for_tally }
+import ./testing/looking { coats_up_to, letter_for, pixel_on }
+import ./testing/whole_sign { read_boards }
 
 with test_tabs
 

@@ -1,13 +1,13 @@
 import test_tabs { BoundingBox, BrowserTab, css, wait }
-import ./looking { coats_in_row, letter_for, stage_of }
-import ./paint/ribbons { read_ribbons_at }
 import ./rules/night { Night }
 import ./rules/pattern { Sign }
 import ./scene/flying { placing_of }
 import ./scene/shot { Shot }
+import ./testing/boasting { read_ribbons_at }
 import ./testing/driving {
   grow_a_tall_heap, open_page, open_paused, skip_to_dawn, stampede_for, tally_of,
 }
+import ./testing/looking { coats_in_row, letter_for, stage_of }
 import ./testing/sizes { Screen, scrolling_windows }
 
 with test_tabs

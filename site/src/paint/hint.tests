@@ -1,13 +1,12 @@
 import test_tabs { BrowserTab, css, wait }
-import ../looking { coat_at, letter_for, stage_of }
 import ../rules/night { Night }
 import ../rules/pattern { Sign }
 import ../rules/pen { Number, Width }
 import ../scene/figures { figures }
-import ../scene/watching { Sight }
 import ../testing/driving { open_paused }
+import ../testing/looking { coat_at, letter_for, sheep_reach, stage_of }
 import ../testing/sizes { Screen }
-import ./ribbons { sheep_reach }
+import ../testing/watching { Sight }
 
 test "the hint is between the picture's sides, and above the heap however far that's scrolled" (
   screen: Screen,

@@ -1,37 +1,13 @@
 // Reads the whole sign back from the canvas.
 import test_tabs { BrowserTab, wait }
-import ../looking { coat_at, color_on, letter_for, stage_of }
 import ../rules/pattern { Sign }
-import ../rules/pen { Width }
 import ../scene/figures { Figure }
+import ../testing/digits { dot_xs, dot_ys, is_ink, nearest_digit }
 import ../testing/driving { open_paused, stampede_to_dawn, step_back_in, tally_of }
-import ./picture { coat_by_arithmetic }
-import ./sheep { dot_xs, dot_ys, is_ink, nearest_digit }
+import ../testing/looking { coat_at, coat_by_arithmetic, coats_up_to, color_on, stage_of }
+import ../testing/whole_sign { coats_on_boards, places_on }
 
 with test_tabs
-
-// Where to look for each of the thousand. What's there has to be read from the canvas.
-fn places_on(tab: BrowserTab, width: Width) -> List<Figure> {
-  night = Night(Sign(2, 2, width), head_start: 1000)
-  Overview(stage_of(tab), night).figures(night)
-}
-
-// A letter for each place in counting order, up to the last that has a sheep in it.
-pub fn coats_on_boards(tab: BrowserTab, width: Width) -> Text {
-  stage = stage_of(tab)
-  places_on(tab, width)
-    .map(place => {
-      // A sheep without numerals has a larger face, and bare wool in their place.
-      y = if place.width * stage.scale < 16.0 { 0.0 } else { -21.0 }
-      letter_for(color_on(tab, stage, place, -16.0, y))
-    })
-    .join("")
-    .trim_end()
-}
-
-pub fn coats_up_to(count: Int, sign: Sign) -> Text {
-  List.filled_by(count, i => coat_by_arithmetic(sign, i + 1)).join("")
-}
 
 fn has_numerals(tab: BrowserTab, stage: Stage, place: Figure) -> Bool {
   coat = coat_at(tab, stage, place)

@@ -1,22 +1,13 @@
 // Reads the whole heap back from the canvas, long after the view has left the ground.
 import test_tabs { BrowserTab, css, wait }
-import ../looking { coat_at, rows_in_picture, stage_of }
 import ../rules/pattern { Sign }
 import ../rules/pen { narrowest, widest }
 import ../rules/samples { Sample }
 import ../testing/driving { open_paused, stampede_for }
+import ../testing/looking { coat_at, coat_by_arithmetic, rows_in_picture, stage_of }
 import ../testing/sizes { Screen }
 
 with test_tabs
-
-pub fn coat_by_arithmetic(sign: Sign, number: Int) -> Str {
-  match (number % sign.counts.baker, number % sign.counts.barber) {
-    (0, 0) => "G"
-    (0, _) => "R"
-    (_, 0) => "B"
-    else => "."
-  }
-}
 
 // `last` is the number that belongs at the right of the top row.
 fn expect_coats_down_from(tab: BrowserTab, rows: [List<figures.Figure>], sign: Sign, last: Int) {

@@ -9,7 +9,7 @@ import ./colors { cream, gold, ink, paint_of, shade_of }
 import ./lettering { Hand, Inks, script, write }
 import ./stamps { centered, stamp }
 
-const arch = 0.00035
+pub const arch = 0.00035
 const tail_length = 62.0
 
 // `drop` is how far it falls as it fades, once it's spoiled.

@@ -1,6 +1,5 @@
-// Reads the ribbons' words back from the canvas.
-import test_tabs { BoundingBox, BrowserTab, TestColor, css, wait }
-import ../looking { coat_at, stage_of }
+// The ribbons can be read, wherever they fly.
+import test_tabs { BoundingBox, TestColor, css, wait }
 import ../rules/counts { Keeper }
 import ../rules/motion { Point }
 import ../rules/night { Night, Pace }
@@ -10,82 +9,16 @@ import ../scene/figures { Figure, figures }
 import ../scene/flying { placing_of }
 import ../scene/shot { Shot }
 import ../scene/stage { Stage }
-import ../scene/watching { frame_ms }
+import ../testing/boasting {
+  all_boasts, announced, boxes_of_letters, is_written, read_ribbons, read_ribbons_at,
+}
 import ../testing/driving { open_paused, sharpen, stampede_for, tally_of }
+import ../testing/looking { coat_at, coat_by_arithmetic, is_in_the_open, sheep_reach, stage_of }
 import ../testing/sizes { RibbonStageIndex, Screen, ribbon_stages, tall_stages }
 import ../testing/visits { Drags }
-import ./alphabet { glyph_of }
-import ./picture { coat_by_arithmetic }
-import ./sheep { is_in_the_open }
+import ../testing/watching { frame_ms }
 
 with test_tabs
-
-fn alone(keeper: Keeper, words: Str) -> Boast { Boast { keeper, words, is_tied: false } }
-
-const all_boasts = [
-  alone(:baker, "Perfectly sliced!"),
-  alone(:baker, "Behold my awning!"),
-  alone(:baker, "Straight as a baguette!"),
-  alone(:baker, "The upper crust!"),
-  alone(:baker, "Rise to that, barber!"),
-  alone(:barber, "A cut above!"),
-  alone(:barber, "Combed to perfection!"),
-  alone(:barber, "Not a hair out of place!"),
-  alone(:barber, "Such a neat parting!"),
-  alone(:barber, "Sharp as a razor!"),
-  Boast { keeper: :baker, words: "Mine are straighter!", is_tied: true },
-  Boast { keeper: :barber, words: "Stop splitting hairs!", is_tied: true },
-]
-
-// Where the brush comes down for each stroke of these words, from the middle of their baseline.
-pub fn stroke_starts(words: Str, bend: F64) -> List<Point> {
-  var starts = List<Point>(), left = -width_of(words) / 2.0
-  for letter in words.chars {
-    glyph = glyph_of(letter)
-    parts = glyph.strokes.replace("M", "M ").replace("-", " -").words().list()
-    for i, part in parts {
-      if part != "M" { continue }
-      x = parts[i + 1].to_float() else panic("a stroke starts at a point")
-      y = parts[i + 2].to_float() else panic("a stroke starts at a point")
-      starts.push(Point { x: left + x - script.slant * y, y: y + bend * (left + x).powi(2) })
-    }
-
-    left += glyph.width
-  }
-
-  starts
-}
-
-// Whether every stroke of a boast has its gold. A ribbon sways, so this tries each angle.
-fn is_written(boast: Boast, placing: Placing, color_at: fn(F64, F64) -> TestColor) -> Bool {
-  (at, size) = (placing.at, placing.size)
-  starts = stroke_starts(boast.words, arch).map(it => Point { x: it.x - 3.0, y: it.y + 11.0 })
-  List.filled_by(13, i => 0.002 * F64(i - 6)).any(sway => {
-    starts.all(start => {
-      x = at.x + size * (start.x - sway * start.y)
-      y = at.y + size * (start.y + sway * start.x)
-      color = color_at(x, y)
-      color.r > 160 and color.g > 140
-    })
-  })
-}
-
-// The boasts that can be read in full in a picture. `place` only says where to look for each.
-pub fn read_boasts(place: fn(Boast) -> Placing, color_at: fn(F64, F64) -> TestColor) -> List<Text> {
-  all_boasts.filter(boast => is_written(boast, place(boast), color_at)).map(boast => boast.words)
-}
-
-// The canvas has to have been sharpened.
-pub fn read_ribbons_at(tab: BrowserTab, place: fn(Boast) -> Placing) -> List<Text> {
-  scale = stage_of(tab).scale
-  read_boasts(place, (x, y) => tab.color_at(css("canvas"), x * scale, y * scale))
-}
-
-// This is for the close view, when it hasn't been scrolled.
-pub fn read_ribbons(tab: BrowserTab) -> List<Text> {
-  shot = Shot(stage_of(tab), Night(Sign(2, 2, 2)))
-  read_ribbons_at(tab, boast => placing_of(boast, shot))
-}
 
 test "a keeper's second ribbon has its own words" {
   set_time_limit(120s)
@@ -114,7 +47,7 @@ test "each of the twelve boasts reads on the canvas as it does to a screen reade
   for (button, clicks) in turns {
     for _ in 0..clicks { tab.click(button) }
     wait(1200ms)
-    (painted, told) = (read_ribbons(tab), tab.texts(css("[role=status] p")))
+    (painted, told) = (read_ribbons(tab), announced(tab))
     expect painted.size == told.size
     for i, words in painted {
       expect told[i].ends_with(" gloats: {words}")
@@ -175,45 +108,6 @@ test "ribbons can be read all the way down to sheep 1, clear of the button and t
     tab.click("Back to the top")
   }
 }
-
-// A box around each letter of a boast, with its shadow and room to sway, and one for its signature.
-fn boxes_of_letters(boast: Boast, placing: Placing) -> List<BoundingBox> {
-  var boxes = List<BoundingBox>(), left = -width_of(boast.words) / 2.0 - 3.0
-  for letter in boast.words.chars {
-    width = glyph_of(letter).width
-    depth = if letter is 'f' | 'g' | 'p' | 'y' | 'R' | ',' { 28.0 } else { 15.0 }
-    bottom = depth + arch * left * left + 0.012 * left.abs()
-    boxes.push(BoundingBox { x: left - 4.0, y: -31.0, width: width + 12.0, height: bottom + 31.0 })
-    left += width
-  }
-
-  if not boast.is_tied {
-    boxes.push(BoundingBox { x: -64.0, y: 36.0, width: 128.0, height: 22.0 })
-  }
-
-  boxes.map(box => BoundingBox {
-    x: placing.at.x + placing.size * box.x,
-    y: placing.at.y + placing.size * box.y,
-    width: placing.size * box.width,
-    height: placing.size * box.height,
-  })
-}
-
-// Where any of the twelve boasts would have its letters.
-pub fn lettering_in_pixels(shot: Shot) -> List<BoundingBox> {
-  scale = shot.stage.scale
-  all_boasts
-    .flat_map(boast => boxes_of_letters(boast, placing_of(boast, shot)))
-    .map(box => BoundingBox {
-      x: scale * box.x,
-      y: scale * box.y,
-      width: scale * box.width,
-      height: scale * box.height,
-    })
-}
-
-// However it's turned, a sheep's wool and hooves are within this share of its width of its middle.
-pub const sheep_reach = 0.68
 
 fn touches(figure: Figure, box: BoundingBox) -> Bool {
   nearest = Point {

@@ -5,9 +5,9 @@ import ../rules/pattern { Sign }
 import ../rules/pen { Width, flock_size }
 import ../testing/sizes { Screen }
 import ../testing/visits { Stay }
+import ../testing/watching { Sight, expect_a_smooth_view, expect_the_top_in_view, watch }
 import ./overview { Overview }
 import ./poses { pose_of }
-import ./watching { Sight, expect_a_smooth_view, expect_the_top_in_view, watch }
 
 // What has happened before the press. The fence may have moved, a few milliseconds ago or many.
 data Evening { sign: Sign, first_to_jump: Number, pace: Pace?, new_width: Width?, ms_since: Stay }

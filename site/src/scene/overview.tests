@@ -4,7 +4,7 @@ import ../rules/pattern { Sign }
 import ../rules/pen { Width }
 import ../testing/sizes { Screen }
 import ../testing/visits { DialTurn, DialTurns }
-import ./hanging { area_of_sheep, is_within }
+import ../testing/whole_sign { area_of_sheep, expect_a_whole_sign, is_within }
 
 fn sign_on(screen: Screen, night: Night) -> List<Figure> {
   Overview(screen.stage(), night).figures(night)
@@ -21,36 +21,6 @@ fn expect_below_the_ribbons(screen: Screen, sheep: [Figure]) {
 
   for figure in sheep {
     expect is_within(area_of_sheep(figure.at, figure.width), below)
-  }
-}
-
-// The numbers on each board, in rows from the bottom, going just by where things are.
-pub fn read_boards(frames: [Area], sheep: [Figure]) -> List<List<List<Int>>> {
-  frames.map(frame => {
-    var rows = List<List<Int>>(), last_y: F64? = none
-    framed = sheep.filter(it => is_within(area_of_sheep(it.at, it.width), frame))
-    for figure in framed.sorted_by(it => (-it.at.y, it.at.x)) {
-      if last_y != figure.at.y { rows.push([]) }
-      last_y = figure.at.y
-      edit row = rows[rows.size - 1]
-      expect ((figure.at.x - frame.left) / figure.width).floor() == F64(row.size)
-      row.push(figure.number)
-    }
-
-    rows
-  })
-}
-
-pub fn expect_a_whole_sign(frames: [Area], sheep: [Figure], width: Width, count: Int) {
-  cut = read_boards(frames, sheep)
-  expect cut.flat_map(rows => copy rows) == List.filled_by(count.ceil_div(width), row => {
-    List.filled_by(min(width, count - row * width), column => row * width + column + 1)
-  })
-
-  expect 1 <= cut[cut.size - 1].size <= cut[0].size
-  for i in 1..cut.size {
-    expect cut[i - 1].size == cut[0].size
-    expect frames[i].left - frames[i - 1].left - frames[i - 1].width > sheep[0].width - 0.001
   }
 }
 

@@ -6,10 +6,10 @@ import ../rules/pattern { Sign }
 import ../rules/pen { Number, Width, narrowest, widest }
 import ../testing/sizes { CanvasSide, Screen, tall_stages, wide_to_tall_stages }
 import ../testing/visits { PaceChange, PaceChanges, Wiggle, Wiggles }
+import ../testing/watching { frame_ms }
 import ./figures { Figure, figures }
 import ./shot { Shot }
 import ./stage { Stage }
-import ./watching { frame_ms }
 
 // In a frame, this is under three quarters of the width of a sheep in the line.
 const small_step = 43.0

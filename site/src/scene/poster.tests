@@ -1,7 +1,6 @@
 import ../rules/pattern { Sign }
 import ../rules/pen { flock_size, narrowest, widest }
-import ./hanging { is_within }
-import ./overview { expect_a_whole_sign, read_boards }
+import ../testing/whole_sign { expect_a_whole_sign, is_within, read_boards }
 
 test "for every width and tally, the sheep are 48 to 120 pixels wide, on a poster within 4096" {
   set_time_limit(120s)

@@ -3,7 +3,7 @@ import ../rules/pattern { Sign }
 import ../rules/pen { Number, Width }
 import ../testing/sizes { Screen }
 import ../testing/visits { Viewings }
-import ./watching { Sight, expect_a_smooth_view, expect_the_top_in_view, watch }
+import ../testing/watching { Sight, expect_a_smooth_view, expect_the_top_in_view, watch }
 
 test "whatever the paces, pauses and widths, the view follows the top smoothly" (
   screen: Screen,

@@ -1,8 +1,8 @@
 // Watches the heap as a visitor does, going by the figures that are painted in each frame.
 import ../rules/night { Night, Pace }
-import ../testing/sizes { Screen }
-import ./figures { Figure, figures }
-import ./shot { Shot }
+import ../scene/figures { Figure, figures }
+import ../scene/shot { Shot }
+import ./sizes { Screen }
 
 pub const frame_ms = 16
 

@@ -1,11 +1,12 @@
-// Reads the picture back from the canvas's pixels.
+// Finds the sheep in the picture, and reads their coats from the canvas's pixels.
 import test_tabs { BrowserTab, TestColor, css }
-import ./rules/night { Night }
-import ./rules/pattern { Sign }
-import ./rules/pen { Width }
-import ./scene/figures { Figure, figures }
-import ./scene/shot { Shot }
-import ./scene/stage { Stage }
+import ../rules/counts { Keeper }
+import ../rules/night { Night }
+import ../rules/pattern { Sign }
+import ../rules/pen { Width }
+import ../scene/figures { Figure, figures }
+import ../scene/shot { Shot }
+import ../scene/stage { Stage }
 
 pub fn stage_of(tab: BrowserTab) -> Stage {
   box = tab.bounding_box(css("canvas"))
@@ -69,4 +70,32 @@ pub fn color_on(tab: BrowserTab, stage: Stage, figure: Figure, x: F64, y: F64) -
 
 pub fn coat_at(tab: BrowserTab, stage: Stage, figure: Figure) -> Str {
   letter_for(color_on(tab, stage, figure, -8.0, -21.0))
+}
+
+// However it's turned, a sheep's wool and hooves are within this share of its width of its middle.
+pub const sheep_reach = 0.68
+
+// Whether a sheep's number is in the picture, and out of reach of the brushes and of those in
+// front.
+pub fn is_in_the_open(stage: Stage, figure: Figure, in_front: [Figure]) -> Bool {
+  min(figure.at.x, figure.at.y) > figure.width / 2.0
+    and Keeper.all.all(keeper => not (-50.0 < figure.at.x - stage.shop_x(keeper) < 70.0))
+    and in_front.all(other => {
+      (other.at.x - figure.at.x).abs() > 0.48 * (other.width + figure.width)
+        or (other.at.y - figure.at.y).abs() > 0.38 * (other.width + figure.width)
+    })
+}
+
+// The letter that a coat should read as. This mustn't use the rules that it's a check on.
+pub fn coat_by_arithmetic(sign: Sign, number: Int) -> Str {
+  match (number % sign.counts.baker, number % sign.counts.barber) {
+    (0, 0) => "G"
+    (0, _) => "R"
+    (_, 0) => "B"
+    else => "."
+  }
+}
+
+pub fn coats_up_to(count: Int, sign: Sign) -> Text {
+  List.filled_by(count, i => coat_by_arithmetic(sign, i + 1)).join("")
 }
