@@ -1,6 +1,6 @@
-import test_tabs { BoundingBox, BrowserTab, css, wait }
+import test_tabs { BoundingBox, css, wait }
 import ./testing/driving { open_page, open_paused }
-import ./testing/looking { coats_in_row, letter_for, stage_of }
+import ./testing/looking { coats_in_row }
 import ./testing/sizes { Screen }
 
 with test_tabs
@@ -10,29 +10,6 @@ test "the page opens on threes in red and fours in blue, nine to a row" {
   expect coats_in_row(tab, 0, 9) == "..RB.R.BR"
   expect coats_in_row(tab, 1, 9) == "..G..RB.R"
   expect coats_in_row(tab, 3, 9) == "B.R.BR..G"
-}
-
-// The color of the ribbon over the pen, just under the middle of its words.
-fn ribbon_color(tab: BrowserTab) -> Text { letter_for(tab.color_at(css("canvas"), 965.0, 58.0)) }
-
-test "whoever has straight columns gloats, until they're spoiled" {
-  set_time_limit(120s)
-  tab = open_page()
-  boasts = css("[role=status] p")
-  wait(1s)
-  expect tab.texts(boasts) == ["The baker gloats: Straight as a baguette!"]
-  expect ribbon_color(tab) == "R"
-  tab.click("Decrease the pen's width")
-  wait(1s)
-  expect tab.texts(boasts) == ["The barber gloats: Not a hair out of place!"]
-  expect ribbon_color(tab) == "B"
-  tab.click("Decrease the baker's count")
-  expect tab.texts(boasts)
-    == ["The baker gloats: Mine are straighter!", "The barber gloats: Stop splitting hairs!"]
-  tab.click("Decrease the pen's width")
-  wait(1s)
-  expect tab.count(boasts) == 0
-  expect ribbon_color(tab) == " "
 }
 
 test "on a phone, the picture and all the controls fit, and the pattern is the same" {
@@ -120,23 +97,6 @@ test "for someone who wants less motion, the sheep wait to be asked" {
   tab = open_page(wants_less_motion: true)
   wait(3s)
   expect tab.texts(css(".tally")) == ["36 of 1000 sheep"] and tab.is_visible("Go on")
-}
-
-// Whether a white sheep has ink in the middle of its left digit, and in the middle of its right
-// one.
-fn inked_digits(tab: BrowserTab, row: F64, column: F64) -> List<Bool> {
-  stage = stage_of(tab)
-  size = stage.sheep_width(9.0)
-  y = stage.floor_y() - (row + 0.44) * 0.78 * size
-  [0.27, 0.51].map(
-    x => tab.color_at(css("canvas"), stage.pen_left + (column + x) * size, y).r < 160
-  )
-}
-
-test "the second row's numerals begin with 10 and 11" {
-  tab = open_page()
-  expect inked_digits(tab, 1.0, 0.0) == [true, false]
-  expect inked_digits(tab, 1.0, 1.0) == [true, true]
 }
 
 test "nothing that a visitor does at random breaks the page" {

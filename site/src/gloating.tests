@@ -4,9 +4,9 @@ import ./scene/flying { ribbon_strip }
 import ./testing/boasting { announced, read_faces, read_from_afar, read_ribbons }
 import ./testing/digits { expect_row }
 import ./testing/driving {
-  open_paused, sharpen, stampede_to_dawn, step_back_in, tally_of, wait_for_tally,
+  open_page, open_paused, sharpen, stampede_to_dawn, step_back_in, tally_of, wait_for_tally,
 }
-import ./testing/looking { coat_at, coats_in_row, rows_in_picture, stage_of }
+import ./testing/looking { coat_at, coats_in_row, color_in, letter_for, rows_in_picture, stage_of }
 import ./testing/whole_sign { coats_on_boards }
 
 with test_tabs
@@ -15,6 +15,32 @@ fn expect_no_gloating(tab: BrowserTab) {
   expect announced(tab) == []
   expect read_ribbons(tab) == []
   expect read_faces(tab) == (:counting, :counting)
+}
+
+test "whoever has straight columns gloats, on a ribbon of their color, until they're spoiled" {
+  set_time_limit(120s)
+  tab = open_page()
+  sharpen(tab)
+  (stage, x, y) = (stage_of(tab), 965.0, 58.0)  // This is just under the middle of a boast's words.
+  wait(600ms)
+  expect announced(tab) == ["The baker gloats: Straight as a baguette!"]
+  expect read_ribbons(tab) == ["Straight as a baguette!"]
+  expect letter_for(color_in(tab, stage, x, y)) == "R"
+
+  tab.click("Decrease the pen's width")
+  wait(1s)
+  expect announced(tab) == ["The barber gloats: Not a hair out of place!"]
+  expect read_ribbons(tab) == ["Not a hair out of place!"]
+  expect letter_for(color_in(tab, stage, x, y)) == "B"
+
+  tab.click("Decrease the baker's count")
+  expect announced(tab)
+    == ["The baker gloats: Mine are straighter!", "The barber gloats: Stop splitting hairs!"]
+
+  tab.click("Decrease the pen's width")
+  wait(1s)
+  expect_no_gloating(tab)
+  expect letter_for(color_in(tab, stage, x, y)) == " "
 }
 
 test "starting over spoils the baker's boast, until sheep 12 has landed on sheep 3" {

@@ -6,7 +6,7 @@ import ./paint/lettering { script }
 import ./rules/night { Night }
 import ./rules/pattern { Sign }
 import ./testing/boasting { read_boasts, read_ribbons, stroke_starts }
-import ./testing/digits { dot_xs, dot_ys, dots_on, nearest_digit }
+import ./testing/digits { dots_on, nearest_digit, sample_dots }
 import ./testing/driving { open_paused, sharpen, stampede_for, tally_of, wait_for_tally }
 import ./testing/looking { coats_up_to, letter_for, pixel_on }
 import ./testing/whole_sign { read_boards }
@@ -190,16 +190,9 @@ fn digit_between(png: Png, before: Str, layout: Str, after: Str, baseline: F64) 
   words = before + layout + after
   expect is_lettered(png, words, baseline)
   middle = 640.0 + (width_of(before) - width_of(after)) / 2.0
-  var dots = ""
-  for y in dot_ys {
-    for x in dot_xs {
-      dots.add(
-        if png.color_at((middle + x - script.slant * y, baseline + y)).g > 90 { "#" } else { "." }
-      )
-    }
-  }
-
-  nearest_digit(dots)
+  nearest_digit(sample_dots((x, y) => {
+    png.color_at((middle + x - script.slant * y, baseline + y)).g > 90
+  }))
 }
 
 test "the title and the three numbers are lettered on the poster" {

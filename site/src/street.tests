@@ -7,7 +7,7 @@ import ./testing/boasting { read_ribbons_at }
 import ./testing/driving {
   grow_a_tall_heap, open_page, open_paused, skip_to_dawn, stampede_for, tally_of,
 }
-import ./testing/looking { coats_in_row, letter_for, stage_of }
+import ./testing/looking { coats_in_row, color_in, letter_for, stage_of }
 import ./testing/sizes { Screen, scrolling_windows }
 
 with test_tabs
@@ -73,7 +73,7 @@ fn shows_the_awning(tab: BrowserTab) -> Bool {
   x = stage.pen_left + 2.78 * size
   letters: List<Text> = List.filled_by(12, i => {
     y = stage.height - (F64(i) + 0.5) / 6.0 * 0.78 * size
-    letter_for(tab.color_at(css("canvas"), x * stage.scale, y * stage.scale))
+    letter_for(color_in(tab, stage, x, y))
   })
 
   not letters.has("B") and letters.count(letter => letter is "R" | "G") >= 4

@@ -2,7 +2,7 @@
 import test_tabs { BrowserTab, wait }
 import ../rules/pattern { Sign }
 import ../scene/figures { Figure }
-import ../testing/digits { dot_xs, dot_ys, is_ink, nearest_digit }
+import ../testing/digits { is_ink, nearest_digit, sample_dots }
 import ../testing/driving { open_paused, stampede_to_dawn, step_back_in, tally_of }
 import ../testing/looking { coat_at, coat_by_arithmetic, coats_up_to, color_on, stage_of }
 import ../testing/whole_sign { coats_on_boards, places_on }
@@ -24,13 +24,10 @@ fn read_small_number(tab: BrowserTab, stage: Stage, place: Figure) -> Text {
   var number = ""
   for i in 0..size {
     middle = (F64(i) + 0.5 - F64(size) / 2.0) * step - 4.0
-    var dots = ""
-    for y in dot_ys {
-      for x in dot_xs {
-        color = color_on(tab, stage, place, middle + x * step / 23.0, 6.0 + (y + 16.0) * 1.135)
-        dots.add(if is_ink(color, coat) { "#" } else { "." })
-      }
-    }
+    dots = sample_dots((x, y) => {
+      (across, down) = (middle + x * step / 23.0, 6.0 + (y + 16.0) * 1.135)
+      is_ink(color_on(tab, stage, place, across, down), coat)
+    })
 
     number.add("{nearest_digit(dots)}")
   }

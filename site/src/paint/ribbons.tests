@@ -13,7 +13,9 @@ import ../testing/boasting {
   all_boasts, announced, boxes_of_letters, is_written, read_ribbons, read_ribbons_at,
 }
 import ../testing/driving { open_paused, sharpen, stampede_for, tally_of }
-import ../testing/looking { coat_at, coat_by_arithmetic, is_in_the_open, sheep_reach, stage_of }
+import ../testing/looking {
+  coat_at, coat_by_arithmetic, color_in, is_in_the_open, sheep_reach, stage_of,
+}
 import ../testing/sizes { RibbonStageIndex, Screen, ribbon_stages, tall_stages }
 import ../testing/visits { Drags }
 import ../testing/watching { frame_ms }
@@ -205,7 +207,7 @@ test "through ten seconds of a stampede, the boasts can be read and hide no shee
     shot = Shot(stage, night)
     for boast in boasts {
       expect is_written(boast, placing_of(boast, shot), (x, y) => {
-        unless_wool(tab.color_at(css("canvas"), x * stage.scale, y * stage.scale))
+        unless_wool(color_in(tab, stage, x, y))
       })
     }
 

@@ -4,9 +4,9 @@ import ../rules/night { Night, Pace }
 import ../rules/pattern { Sign }
 import ../scene/figures { figures }
 import ../scene/shot { Shot }
-import ../testing/digits { expect_row, read_number }
-import ../testing/driving { open_paused, sharpen, stampede_for }
-import ../testing/looking { coat_at, is_in_the_open, rows_in_picture, stage_of }
+import ../testing/digits { dots_on, expect_row, nearest_digit, read_number }
+import ../testing/driving { open_page, open_paused, sharpen, stampede_for }
+import ../testing/looking { coat_at, color_on, is_in_the_open, rows_in_picture, stage_of }
 
 with test_tabs
 
@@ -20,6 +20,15 @@ test "the first two rows wear 1 to 18" {
 
   // The reader goes by what's painted, and not by what it's told to expect.
   expect read_number(tab, stage_of(tab), rows[2][3], "18") == "13"
+}
+
+test "the second row's numerals begin with 10 and 11, even on a screen that isn't sharp" {
+  tab = open_page()
+  (stage, row) = (stage_of(tab), rows_in_picture(tab, 9, 36)[2])
+  for i, digits in [[1, 0], [1, 1]] {
+    dots = dots_on(".", "{10 + i}", (x, y) => color_on(tab, stage, row[i], x, y))
+    expect dots.map(it => nearest_digit(it)) == digits
+  }
 }
 
 test "the numbers go from two digits to three, and stay in order when the fence moves" {

@@ -11,7 +11,7 @@ import ../scene/boasts { Boast }
 import ../scene/flying { Placing, between_the_portraits, placing_of, portrait_at }
 import ../scene/poses { Attitude }
 import ../scene/shot { Shot }
-import ./looking { stage_of }
+import ./looking { color_in, stage_of }
 
 fn alone(keeper: Keeper, words: Str) -> Boast { Boast { keeper, words, is_tied: false } }
 
@@ -71,8 +71,8 @@ pub fn read_boasts(place: fn(Boast) -> Placing, color_at: fn(F64, F64) -> TestCo
 
 // The canvas has to have been sharpened.
 pub fn read_ribbons_at(tab: BrowserTab, place: fn(Boast) -> Placing) -> List<Text> {
-  scale = stage_of(tab).scale
-  read_boasts(place, (x, y) => tab.color_at(css("canvas"), x * scale, y * scale))
+  stage = stage_of(tab)
+  read_boasts(place, (x, y) => color_in(tab, stage, x, y))
 }
 
 // This is for the close view, when it hasn't been scrolled.
@@ -121,8 +121,7 @@ pub fn lettering_in_pixels(shot: Shot) -> List<BoundingBox> {
 fn read_face(tab: BrowserTab, at: Point, size: F64) -> Attitude {
   stage = stage_of(tab)
   colors = [(-13.5, -6.0), (-1.6, 23.0), (0.0, 27.0), (38.0, -30.0)].map(((across, down)) => {
-    (x, y) = (at.x + size * across, at.y + size * down)
-    tab.color_at(css("canvas"), x * stage.scale, y * stage.scale)
+    color_in(tab, stage, at.x + size * across, at.y + size * down)
   })
 
   if colors[3].b > colors[3].r + 40 { return :asleep }

@@ -19,8 +19,20 @@ const dotted_digits = [
 ]
 
 // Where those points are, from the middle of a digit's foot.
-pub const dot_xs = [-7.0, 1.0, 6.0]
-pub const dot_ys = [-31.0, -27.0, -20.0, -17.0, -11.0, -8.0, 0.0]
+const dot_xs = [-7.0, 1.0, 6.0]
+const dot_ys = [-31.0, -27.0, -20.0, -17.0, -11.0, -8.0, 0.0]
+
+// Looks at each of a digit's points, with # for ink. Every reader of digits goes through this.
+pub fn sample_dots(has_ink: fn(F64, F64) -> Bool) -> Text {
+  var dots = ""
+  for y in dot_ys {
+    for x in dot_xs {
+      dots.add(if has_ink(x, y) { "#" } else { "." })
+    }
+  }
+
+  dots
+}
 
 fn dots_of(digit: Int) -> Text {
   dotted_digits.map(row => row[4 * digit..4 * digit + 3]).join("")
@@ -36,6 +48,7 @@ test "the reader can tell any two digits apart" {
   }
 }
 
+// This allows for one wrong point, and gives "?" if there are more.
 fn digit_like(dots: Str) -> Text {
   for digit in 0..10 {
     if differences(dots, dots_of(digit)) <= 1 { return "{digit}" }
@@ -44,6 +57,7 @@ fn digit_like(dots: Str) -> Text {
   "?"
 }
 
+// This is for strokes that are so thin that several points may miss them.
 pub fn nearest_digit(dots: Str) -> Int {
   List.filled_by(10, digit => digit).sorted_by(digit => differences(dots, dots_of(digit)))[0]
 }
@@ -57,32 +71,29 @@ pub fn is_ink(color: TestColor, coat: Str) -> Bool {
   }
 }
 
-pub fn read_number(tab: BrowserTab, stage: Stage, figure: Figure, layout: Str) -> Text {
-  dots_on(coat_at(tab, stage, figure), layout, (x, y) => color_on(tab, stage, figure, x, y))
-    .map(dots => digit_like(dots))
-    .join("")
-}
-
-// `layout` is the number that should be there. It only says where to look for each digit.
+// The dots of each digit on a sheep. `layout` is the number that should be there, and only says
+// where to look.
 pub fn dots_on(coat: Str, layout: Str, color_at: fn(F64, F64) -> TestColor) -> List<Text> {
   squeeze = min(70.0 / width_of(layout), 1.2)
   var digits = List<Text>(), left = -width_of(layout) / 2.0
   for letter in layout.chars {
     middle = left + width_of("{letter}") / 2.0 - 2.0
-    var dots = ""
-    for y in dot_ys {
-      for x in dot_xs {
-        across = -10.0 + squeeze * (middle + x - numerals.slant * y)
-        down = 6.0 + (squeeze + 1.0) / 2.0 * (15.0 + y)
-        dots.add(if is_ink(color_at(across, down), coat) { "#" } else { "." })
-      }
-    }
+    digits.push(sample_dots((x, y) => {
+      across = -10.0 + squeeze * (middle + x - numerals.slant * y)
+      down = 6.0 + (squeeze + 1.0) / 2.0 * (15.0 + y)
+      is_ink(color_at(across, down), coat)
+    }))
 
-    digits.push(dots)
     left += width_of("{letter}")
   }
 
   digits
+}
+
+pub fn read_number(tab: BrowserTab, stage: Stage, figure: Figure, layout: Str) -> Text {
+  dots_on(coat_at(tab, stage, figure), layout, (x, y) => color_on(tab, stage, figure, x, y))
+    .map(dots => digit_like(dots))
+    .join("")
 }
 
 // Expects a row of sheep to wear these numbers, from left to right.

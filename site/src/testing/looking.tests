@@ -22,6 +22,11 @@ pub fn letter_for(color: TestColor) -> Str {
   " "
 }
 
+// The color at a point of the stage.
+pub fn color_in(tab: BrowserTab, stage: Stage, x: F64, y: F64) -> TestColor {
+  tab.color_at(css("canvas"), x * stage.scale, y * stage.scale)
+}
+
 // The coats along a row from left to right, while the ground is still in view.
 pub fn coats_in_row(tab: BrowserTab, row: Int, width: Int) -> Text {
   stage = stage_of(tab)
@@ -32,7 +37,7 @@ pub fn coats_in_row(tab: BrowserTab, row: Int, width: Int) -> Text {
   List
     .filled_by(width, column => {
       x = stage.pen_left + (F64(column) + 0.42) * size
-      letter_for(tab.color_at(css("canvas"), x * stage.scale, y * stage.scale))
+      letter_for(color_in(tab, stage, x, y))
     })
     .join("")
 }
