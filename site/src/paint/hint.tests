@@ -2,7 +2,7 @@ import test_tabs { BrowserTab, css, wait }
 import ../rules/night { Night }
 import ../rules/pattern { Sign }
 import ../rules/pen { Number, Width }
-import ../scene/figures { figures }
+import ../testing/chasing { Chase }
 import ../testing/driving { open_paused }
 import ../testing/looking { coat_at, letter_for, sheep_reach, stage_of }
 import ../testing/sizes { Screen }
@@ -61,17 +61,11 @@ test "the pen's dial leaves the hint, but a key on the fence sends it away for g
 
 test "where the hint is above the heap, leaping sheep pass in front of it" with test_tabs {
   set_time_limit(120s)
-  tab = open_paused("/")
-  tab.resize(390, 800, pixel_ratio: 2.0)
-  stage = stage_of(tab)
-  var night = Night(Sign(3, 4, 9), head_start: 36), crossings = 0
-  tab.click("Stampede")
+  var chase = Chase.open(Sign(3, 4, 9), Screen.phone.window), crossings = 0
+  chase.set_pace(:stampede)
   for _ in 0..40 {
-    wait(200ms)
-    night.advance(200, :stampede)
-    shot = Shot(stage, night)
-    hint = placing_of_hint(shot)
-    in_view = figures(night, shot)
+    chase.run(200)
+    (hint, in_view) = (placing_of_hint(chase.shot()), chase.in_view())
     for i, figure in in_view {
       // This is about where `coat_at` looks, unless the sheep is in a somersault.
       (across, down) = (figure.at.x - hint.at.x, figure.at.y - 0.2 * figure.width - hint.at.y)
@@ -81,7 +75,7 @@ test "where the hint is above the heap, leaping sheep pass in front of it" with 
       // Another sheep's legs or face would hide the wool, and are as dark as the hint.
       patch = Point { x: figure.at.x - 0.08 * figure.width, y: hint.at.y + down }
       if in_view[i + 1..].any(it => it.at.distance_to(patch) < sheep_reach * it.width) { continue }
-      expect coat_at(tab, stage, figure) != " "
+      expect coat_at(chase.tab, chase.stage, figure) != " "
       crossings += 1
     }
   }

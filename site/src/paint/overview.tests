@@ -2,6 +2,7 @@
 import test_tabs { BrowserTab, wait }
 import ../rules/pattern { Sign }
 import ../scene/figures { Figure }
+import ../testing/chasing { Chase }
 import ../testing/digits { is_ink, nearest_digit, sample_dots }
 import ../testing/driving { open_paused, stampede_to_dawn, step_back_in, tally_of }
 import ../testing/looking { coat_at, coat_by_arithmetic, coats_up_to, color_on, stage_of }
@@ -79,23 +80,21 @@ test "after two quick nudges at dawn, the sheep travel to boards that are 8 wide
   tab = open_paused("/?pen=10")
   stampede_to_dawn(tab)
   step_back_in(tab, :low_laptop)
-  stage = stage_of(tab)
-  var night = Night(Sign(3, 4, 10), head_start: 1000)
+  var chase = Chase(tab, Sign(3, 4, 10), 1000)
+  stage = chase.stage
   for (width, tenths) in [(9, 5), (8, 13)] {
-    tab.click("Decrease the pen's width")
-    night.set_sign(Sign(3, 4, width))
+    chase.narrow_the_pen()
     for _ in 0..tenths {
-      wait(100ms)
-      night.advance(100, none)
+      chase.run(100)
 
       // Each is painted where it has got to, unless one with a lower number is in front of it.
-      flock = Overview(stage, night).figures(night)
+      flock = Overview(stage, chase.night).figures(chase.night)
       in_the_open = flock.filter(it => {
         flock[..it.number - 1].all(other => other.at.distance_to(it.at) > 0.95 * it.width)
       })
 
       for figure in in_the_open {
-        expect coat_at(tab, stage, figure) == coat_by_arithmetic(night.sign(), figure.number)
+        expect coat_at(tab, stage, figure) == coat_by_arithmetic(Sign(3, 4, width), figure.number)
         expect has_numerals(tab, stage, figure)
       }
 

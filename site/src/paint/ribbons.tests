@@ -12,6 +12,7 @@ import ../scene/stage { Stage }
 import ../testing/boasting {
   all_boasts, announced, boxes_of_letters, is_written, read_ribbons, read_ribbons_at,
 }
+import ../testing/chasing { Chase }
 import ../testing/driving { open_paused, sharpen, stampede_for, tally_of }
 import ../testing/looking {
   coat_at, coat_by_arithmetic, color_in, is_in_the_open, sheep_reach, stage_of,
@@ -194,32 +195,29 @@ fn unless_wool(color: TestColor) -> TestColor {
 test "through ten seconds of a stampede, the boasts can be read and hide no sheep" {
   set_time_limit(240s)
   (width, boasts) = each((3, all_boasts[1..2]), (9, all_boasts[2..3]), (12, all_boasts[10..]))
-  (across, down) = each((1366, 650), (1280, 800), (960, 1040), (390, 800))
-  tab = open_paused("/?pen={width}")
-  tab.resize(across, down, pixel_ratio: if across < 500 { 3.0 } else { 2.0 })
-  wait(600ms)
-  stage = stage_of(tab)
-  var night = Night(Sign(3, 4, width), head_start: 4 * width), seen = 0
-  tab.click("Stampede")
+  window = each((1366, 650), (1280, 800), (960, 1040), (390, 800))
+  sign = Sign(3, 4, width)
+  var chase = Chase.open(sign, window, pixel_ratio: if window.0 < 500 { 3.0 } else { 2.0 })
+  var seen = 0
+  (tab, stage) = (chase.tab, chase.stage)
+  chase.set_pace(:stampede)
   for _ in 0..50 {
-    wait(200ms)
-    night.advance(200, :stampede)
-    shot = Shot(stage, night)
+    chase.run(200)
     for boast in boasts {
-      expect is_written(boast, placing_of(boast, shot), (x, y) => {
+      expect is_written(boast, placing_of(boast, chase.shot()), (x, y) => {
         unless_wool(color_in(tab, stage, x, y))
       })
     }
 
     // These are the sheep that come nearest to the ribbons' tails.
-    in_view = figures(night, shot)
+    in_view = chase.in_view()
     for i, figure in in_view {
       if figure.at.y > stage.lane_y - 102.0 { continue }
       if not is_in_the_open(stage, figure, in_view[i + 1..]) { continue }
 
       // One that doubles back can pass behind a raised brush, which reaches further.
       if Keeper.all.any(it => 0.0 < figure.at.x - stage.shop_x(it) < 100.0) { continue }
-      expect coat_at(tab, stage, figure) == coat_by_arithmetic(night.sign(), figure.number)
+      expect coat_at(tab, stage, figure) == coat_by_arithmetic(sign, figure.number)
       seen += 1
     }
   }

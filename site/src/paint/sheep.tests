@@ -1,12 +1,12 @@
 // Every sheep wears its own number, wherever it is.
-import test_tabs { BrowserTab, css, wait }
-import ../rules/night { Night, Pace }
+import test_tabs { css, wait }
+import ../rules/night { Night }
 import ../rules/pattern { Sign }
-import ../scene/figures { figures }
-import ../scene/shot { Shot }
+import ../testing/chasing { Chase }
 import ../testing/digits { dots_on, expect_row, nearest_digit, read_number }
 import ../testing/driving { open_page, open_paused, sharpen, stampede_for }
 import ../testing/looking { coat_at, color_on, is_in_the_open, rows_in_picture, stage_of }
+import ../testing/sizes { Screen }
 
 with test_tabs
 
@@ -78,70 +78,51 @@ test "the last sheep wear 991 to 1000, and those far below still wear their own 
   }
 }
 
-// A page, and a night that's kept in step with it. The night says where to look for a moving sheep.
-data Chase { tab: BrowserTab, night: Night }
-
-fn Chase.new() -> Chase {
-  var chase = Chase { tab: open_paused("/"), night: Night(Sign(3, 4, 9), head_start: 36) }
-  sharpen(chase.tab)
-  chase.night.advance(800, none)
-  chase
-}
-
-fn Chase.run(edit self, ms: u16, pace: Pace) {
-  wait(Duration.from_ms(ms))
-  @night.advance(ms, pace)
-}
-
-fn Chase.widen_the_pen(edit self) {
-  @tab.click("Increase the pen's width")
-  @night.set_sign(Sign { ..@night.sign(), width: @night.heap.width + 1 })
-}
-
-fn Chase.in_view(self) -> List<Figure> { figures(@night, Shot(stage_of(@tab), @night)) }
-
 type Gait = walking | leaping | clambering | lying
 
-fn Chase.gait_of(self, figure: Figure) -> Gait {
-  if figure.number > @night.heap.sheep.size { return :walking }
-  if figure.number > @night.landed_count() { return :leaping }
+fn gait_of(night: Night, figure: Figure) -> Gait {
+  if figure.number > night.heap.sheep.size { return :walking }
+  if figure.number > night.landed_count() { return :leaping }
   if figure.kick is none { :lying } else { :clambering }
 }
 
 // What a sheep is doing, and the number that's painted on it.
-fn Chase.look_at(self, number: Int) -> (Gait, Text) {
-  figure = @in_view().first_where(it => it.number == number) else panic("that sheep isn't in view")
-  (@gait_of(figure), read_number(@tab, stage_of(@tab), figure, "{number}"))
+fn look_at(chase: Chase, number: Int) -> (Gait, Text) {
+  figure =
+    chase.in_view().first_where(it => it.number == number) else panic("that sheep isn't in view")
+  (gait_of(chase.night, figure), read_number(chase.tab, chase.stage, figure, "{number}"))
 }
 
 test "sheep 38 wears 38 in the line, in the air, in its place and as it clambers" {
   set_time_limit(120s)
-  var chase = Chase()
-  chase.tab.click("Amble")
-  chase.run(1400, :amble)
-  expect chase.look_at(38) == (:walking, "38")
-  chase.run(1000, :amble)
-  expect chase.look_at(38) == (:leaping, "38")
-  chase.run(1000, :amble)
-  expect chase.look_at(38) == (:lying, "38")
+  var chase = Chase.open(Sign(3, 4, 9), Screen.laptop.window)
+  chase.set_pace(:amble)
+  chase.run(1400)
+  expect look_at(chase, 38) == (:walking, "38")
+  chase.run(1000)
+  expect look_at(chase, 38) == (:leaping, "38")
+  chase.run(1000)
+  expect look_at(chase, 38) == (:lying, "38")
   chase.widen_the_pen()
-  chase.run(1000, :amble)
-  expect chase.look_at(38) == (:clambering, "38")
+  chase.run(1000)
+  expect look_at(chase, 38) == (:clambering, "38")
 }
 
 test "throughout a scramble, every moving sheep that's in the open wears its own number" {
   set_time_limit(240s)
-  var chase = Chase(), seen = Set<(Gait, Int)>()
-  stage = stage_of(chase.tab)
-  chase.tab.click("Trot")
-  chase.run(4000, :trot)
+  var chase = Chase.open(Sign(3, 4, 9), Screen.laptop.window), seen = Set<(Gait, Int)>()
+  chase.set_pace(:trot)
+  chase.run(4000)
   chase.widen_the_pen()
   for _ in 0..7 {
-    chase.run(200, :trot)
+    chase.run(200)
     in_view = chase.in_view()
     for i, figure in in_view {
-      if figure.kick is none or not is_in_the_open(stage, figure, in_view[i + 1..]) { continue }
-      (gait, painted) = chase.look_at(figure.number)
+      if figure.kick is none or not is_in_the_open(chase.stage, figure, in_view[i + 1..]) {
+        continue
+      }
+
+      (gait, painted) = look_at(chase, figure.number)
       expect (gait, painted) == (gait, "{figure.number}")
       seen.add((gait, figure.number))
     }
