@@ -6,15 +6,12 @@ This watches what the page asks of the browser's own audio, by the real clocks.
 import sys
 
 from driver import run, wait_until
+from page import make_saving_slow, open_page
 
 GOLD_CHORD = 0.32
 TOGETHER = 0.02  # In seconds.
 
 HELPERS = """
-  var press = name => [...document.querySelectorAll("button")]
-    .find(button => button.textContent == name).click();
-  var tally = () => parseInt(document.querySelector(".tally").textContent);
-
   var notes = [], audio;
   var { linearRampToValueAtTime } = AudioParam.prototype, { start } = OscillatorNode.prototype;
   AudioParam.prototype.linearRampToValueAtTime = function (peak, time) {
@@ -26,12 +23,6 @@ HELPERS = """
     notes.at(-1).time = time;
     start.call(this, time);
   };
-
-  var toBlob = HTMLCanvasElement.prototype.toBlob;
-  HTMLCanvasElement.prototype.toBlob = function (...rest) {
-    for (const end = performance.now() + 3000; performance.now() < end;);
-    toBlob.apply(this, rest);
-  };
 """
 
 
@@ -41,10 +32,9 @@ def wait_for_landings(tab, count):
 
 
 def check(tab, url):
-    tab.call("Browser.setDownloadBehavior", behavior="deny")
-    tab.call("Page.navigate", url=url + "?baker=2&barber=2")
-    wait_until("the page has opened", lambda: tab.evaluate("!!document.querySelector('.tally')"))
-    tab.evaluate(HELPERS + "press('Stampede'); press('Start over'); press('Sound')")
+    open_page(tab, url + "?baker=2&barber=2", HELPERS)
+    make_saving_slow(tab)
+    tab.evaluate("press('Stampede'); press('Start over'); press('Sound')")
     wait_for_landings(tab, 10)
     tab.evaluate("press('Save')")
     wait_for_landings(tab, 10)

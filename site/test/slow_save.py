@@ -6,29 +6,22 @@ A page test's clock stands still while the page works, so this needs the real on
 import sys
 
 from driver import run, wait_until
+from page import make_saving_slow, open_page
 
 HELPERS = """
-  var press = name => [...document.querySelectorAll("button")]
-    .find(button => button.textContent == name).click();
-  var tally = () => parseInt(document.querySelector(".tally").textContent);
-  var stall = () => { for (const end = performance.now() + 3000; performance.now() < end;); };
   var landingsAround = async work => {
     const before = tally();
     work();
     for (let frame = 0; frame < 4; frame++) await new Promise(requestAnimationFrame);
     return tally() - before;
   };
-
-  var toBlob = HTMLCanvasElement.prototype.toBlob;
-  HTMLCanvasElement.prototype.toBlob = function (...rest) { stall(); toBlob.apply(this, rest); };
 """
 
 
 def check(tab, url):
-    tab.call("Browser.setDownloadBehavior", behavior="deny")
-    tab.call("Page.navigate", url=url)
-    wait_until("the page has opened", lambda: tab.evaluate("!!document.querySelector('.tally')"))
-    tab.evaluate(HELPERS + "press('Stampede')")
+    open_page(tab, url, HELPERS)
+    make_saving_slow(tab)
+    tab.evaluate("press('Stampede')")
     wait_until("the stampede is landing", lambda: tab.evaluate("tally()") > 70)
 
     # In three seconds 42 sheep land, and in four frames of a quarter second, 14 do.

@@ -6,13 +6,12 @@ A page test has no scroll bars, which take room from the board, and no wheel tha
 import sys
 import time
 
-from driver import run, wait_until
+from driver import run
+from page import open_page
 
 CTRL = 2
 
 HELPERS = """
-  var press = name => [...document.querySelectorAll("button")]
-    .find(button => button.textContent == name).click();
   var isDownTheHeap = () => !!document.querySelector(".to-top");
   addEventListener("wheel", event => window.wasKept = event.defaultPrevented);
 
@@ -25,10 +24,8 @@ HELPERS = """
 def open_at_dawn(tab, url, across, down):
     tab.call("Emulation.setDeviceMetricsOverride",
              width=across, height=down, deviceScaleFactor=1366 / across, mobile=False)
-    tab.call("Page.navigate", url=f"{url}?window={across}")
-    wait_until("the page has opened",
-               lambda: tab.evaluate("!window.press && !!document.querySelector('.tally')"))
-    tab.evaluate(HELPERS + "press('To dawn')")
+    open_page(tab, f"{url}?window={across}", HELPERS)
+    tab.evaluate("press('To dawn')")
     settle(tab)
 
 
