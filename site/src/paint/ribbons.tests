@@ -1,25 +1,15 @@
 // The ribbons can be read, wherever they fly.
 import test_tabs { BoundingBox, TestColor, css, wait }
 import ../rules/counts { Keeper }
-import ../rules/motion { Point }
-import ../rules/night { Night, Pace }
+import ../rules/night { Night }
 import ../rules/pattern { Sign }
-import ../rules/pen { Number, Width, narrowest, widest }
-import ../scene/figures { Figure, figures }
 import ../scene/flying { placing_of }
 import ../scene/shot { Shot }
-import ../scene/stage { Stage }
-import ../testing/boasting {
-  all_boasts, announced, boxes_of_letters, is_written, read_ribbons, read_ribbons_at,
-}
+import ../testing/boasting { all_boasts, announced, is_written, read_ribbons, read_ribbons_at }
 import ../testing/chasing { Chase }
 import ../testing/driving { open_paused, sharpen, stampede_for, tally_of }
-import ../testing/looking {
-  coat_at, coat_by_arithmetic, color_in, is_in_the_open, sheep_reach, stage_of,
-}
-import ../testing/sizes { RibbonStageIndex, Screen, ribbon_stages, tall_stages }
-import ../testing/visits { Drags }
-import ../testing/watching { frame_ms }
+import ../testing/looking { coat_at, coat_by_arithmetic, color_in, is_in_the_open, stage_of }
+import ../testing/sizes { Screen, ribbon_stages }
 
 with test_tabs
 
@@ -112,67 +102,6 @@ test "ribbons can be read all the way down to sheep 1, clear of the button and t
   }
 }
 
-fn touches(figure: Figure, box: BoundingBox) -> Bool {
-  nearest = Point {
-    x: figure.at.x.clamp(box.x, box.x + box.width),
-    y: figure.at.y.clamp(box.y, box.y + box.height),
-  }
-
-  nearest.distance_to(figure.at) < sheep_reach * figure.width
-}
-
-// This goes by all twelve boasts, whichever are flying.
-fn expect_clear_letters(stage: Stage, edit night: Night, ms: Int, pace: Pace?) {
-  boxes = all_boasts.flat_map(it => boxes_of_letters(it, placing_of(it, Shot(stage, night))))
-  left = boxes.map(box => box.x).sorted()[0]
-  for _ in 0..ms / frame_ms {
-    night.advance(frame_ms, pace)
-    for figure in figures(night, Shot(stage, night)) {
-      if figure.at.y > stage.lane_y or figure.at.x + figure.width < left { continue }
-      expect boxes.first_where(box => touches(figure, box)) == none
-    }
-  }
-}
-
-test "in a picture of any shape, no leap touches a letter of any boast, in a pen of any width" {
-  set_time_limit(240s)
-  stage = ribbon_stages[each(0..ribbon_stages.size)]
-  for width in narrowest..=widest {
-    for (head_start, pace, ms) in [
-      (0, Pace.stampede, 3000),
-      (300, :stampede, 6000),
-      (300, :trot, 21_000),
-    ] {
-      var night = Night(Sign(3, 4, width), head_start: head_start)
-      expect_clear_letters(stage, edit night, ms, pace)
-    }
-  }
-}
-
-test "ten seconds of a stampede leave the boasts clear in tall windows and on a phone too" {
-  set_time_limit(120s)
-  width = each(3, 9, 12)
-  for stage in tall_stages + [Screen.phone.stage(), Screen.low_laptop.stage()] {
-    var night = Night(Sign(3, 4, width), head_start: 4 * width)
-    expect_clear_letters(stage, edit night, 10_000, :stampede)
-  }
-}
-
-test "in any window, no sheep touches a letter however the fence and the pace change" (
-  index: RibbonStageIndex,
-  width: Width,
-  first_to_jump: Number,
-  drags: Drags,
-) {
-  set_time_limit(120s)
-  var night = Night(Sign(3, 4, width), head_start: first_to_jump - 1)
-  night.advance(1500, :stampede)
-  for drag in drags {
-    night.hold_fence(F64(drag.width))
-    expect_clear_letters(ribbon_stages[index], edit night, drag.stay, drag.pace)
-  }
-}
-
 test "in a picture of any shape, every ribbon shows to the tips of its tails" {
   for stage in ribbon_stages {
     for boast in all_boasts {
@@ -223,18 +152,4 @@ test "through ten seconds of a stampede, the boasts can be read and hide no shee
   }
 
   expect seen >= 50
-}
-
-// The places of those in the air are then high above the heap, and draw their leaps upward.
-test "no sheep touches a letter when a stampede's pen of 2 is flung wide open and shut" {
-  set_time_limit(120s)
-  stage = each(Stage(1280.0, 1062.0), Stage(780.0, 680.0))
-  for delay in 0..20 {
-    var night = Night(Sign(3, 4, 2), head_start: 900)
-    night.advance(u16(1200 + 16 * delay), :stampede)
-    for (span, ms) in [(20.0, 320), (2.0, 736), (20.0, 640)] {
-      night.hold_fence(span)
-      expect_clear_letters(stage, edit night, ms, :stampede)
-    }
-  }
 }

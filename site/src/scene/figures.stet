@@ -5,6 +5,7 @@ import ../rules/heap { Sheep, leap_ms, middle_of }
 import ../rules/motion { Point, hops, mix, progress, quirk }
 import ../rules/night { Night, gap }
 import ../rules/pen { Number, flock_size, place_of }
+import ./leaps { point_of_leap }
 import ./shot { Shot }
 
 const walker_width = 58.0
@@ -113,7 +114,7 @@ fn walkers(night: Night, shot: Shot) -> List<Figure> {
     line.push(Figure {
       number,
       coat: night.coat_of(number),
-      at: Point { x, y: walking_y(shot) - 5.0 * gait.abs() },
+      at: Point { x, y: shot.walking_y() - 5.0 * gait.abs() },
       width: walker_width,
       mood: with_blinks(:calm, number, night.heap.clock),
       tilt: 0.05 * gait,
@@ -124,83 +125,18 @@ fn walkers(night: Night, shot: Shot) -> List<Figure> {
   line
 }
 
-fn walking_y(shot: Shot) -> F64 { shot.lane_y - 28.0 }
-
-// A leap is pulled toward two points in turn, which are measured from the take-off.
-data Arc { spring: Point, swoop: Point }
-
-fn Arc.new(spring_x: F64, spring_y: F64, swoop_x: F64, swoop_y: F64) -> Arc {
-  Arc { spring: Point { x: spring_x, y: spring_y }, swoop: Point { x: swoop_x, y: swoop_y } }
-}
-
-// The sheep take turns at these arcs. Each has one form for a narrow pen and one for a wide pen,
-// and changes between them as the right fence goes from `narrow_at` to `wide_at`, past the
-// take-off. They were chosen to clear both fences, to stay under the ribbons' letters, and to keep
-// the fourteen of a stampede apart. There's little to spare, and the tests try all three.
-data Arcs { narrow_at: F64, wide_at: F64, forms: List<(Arc, Arc)> }
-
-const arcs_beside_the_shops = Arcs {
-  narrow_at: 220.0,
-  wide_at: 510.0,
-  forms: [
-    (Arc(10.0, -240.0, 330.0, -150.0), Arc(20.0, -370.0, 650.0, 110.0)),
-    (Arc(150.0, -250.0, 120.0, 200.0), Arc(150.0, -210.0, 310.0, 60.0)),
-    (Arc(20.0, -430.0, 330.0, 250.0), Arc(70.0, -370.0, 660.0, 140.0)),
-  ],
-}
-
-// On an upright screen the pen is under the line, so a sheep has to double back.
-const arcs_in_front_of_the_shops = Arcs {
-  narrow_at: -360.0,
-  wide_at: -60.0,
-  forms: [
-    (Arc(280.0, -120.0, -390.0, -170.0), Arc(320.0, -100.0, -330.0, -200.0)),
-    (Arc(-480.0, -180.0, -390.0, -240.0), Arc(-310.0, -310.0, -400.0, -120.0)),
-    (Arc(-190.0, -150.0, -310.0, -240.0), Arc(110.0, -280.0, -380.0, -110.0)),
-    (Arc(-330.0, -100.0, -430.0, 70.0), Arc(-240.0, -140.0, -40.0, 120.0)),
-  ],
-}
-
-fn arc_of(number: Number, shot: Shot) -> Arc {
-  arcs = if shot.stage.is_upright { arcs_in_front_of_the_shops } else { arcs_beside_the_shops }
-  (narrow, wide) = arcs.forms[number % arcs.forms.size]
-  room = shot.fence_x - shot.stage.line_x(0)
-  share = ((room - arcs.narrow_at) / (arcs.wide_at - arcs.narrow_at)).clamp(0.0, 1.0)
-  Arc {
-    spring: narrow.spring.toward(wide.spring, share),
-    swoop: narrow.swoop.toward(wide.swoop, share),
-  }
-}
-
 // A sheep that's `share` of the way through its leap over the fence.
 fn leaper(night: Night, shot: Shot, number: Number, goal: Point, share: F64) -> Figure {
-  (x, y) = (shot.stage.line_x(0), walking_y(shot))
-  Arc { spring, swoop } = arc_of(number, shot)
   somersault = if quirk(number, 2) < 0.12 { math.tau * share } else { 0.0 }
-
-  // The longer its drop, the sooner a sheep is level with the fences' tops. One that doubles back
-  // has to be over the pen by then, so it hurries across.
-  haste = if shot.stage.is_upright { 1.0 + max(goal.y - y - 150.0, 0.0) / 380.0 } else { 1.0 }
-  share_across = 1.0 - (1.0 - share).pow(haste)
   Figure {
     number,
     coat: night.coat_of(number),
-    at: Point {
-      x: bezier(x, x + spring.x, x + swoop.x, goal.x, share_across),
-      y: bezier(y, y + spring.y, y + swoop.y, goal.y, share),
-    },
+    at: point_of_leap(shot, number, goal, share),
     width: mix(walker_width, shot.sheep_width, share),
     mood: if share < 0.6 { :gleeful } else { :startled },
     tilt: somersault - 0.45 * (share * math.tau).sin(),
     kick: 1.1 * hops(share),
   }
-}
-
-fn bezier(from: F64, first_pull: F64, second_pull: F64, to: F64, share: F64) -> F64 {
-  middle = mix(first_pull, second_pull, share)
-  early = mix(mix(from, first_pull, share), middle, share)
-  late = mix(middle, mix(second_pull, to, share), share)
-  mix(early, late, share)
 }
 
 // A sheep that has landed, and is either lying in its place or clambering to a new one.

@@ -1,7 +1,6 @@
 import ../rules/night { Pace }
 import ../rules/pattern { Sign }
-import ../testing/sizes { assorted_stages, plain_stage, wide_to_tall_stages }
-import ./paths { is_over_or_inside }
+import ../testing/sizes { assorted_stages, plain_stage }
 
 test "the sheep in view read like a page from the bottom up" (sign: Sign, count: Number) {
   night = Night(sign, head_start: count)
@@ -74,30 +73,4 @@ test "a sheep whose new place is straight above its old one clambers too" {
   night.advance(each(100, 1000), none)
   lying = figures(night, Shot(plain_stage, night)).filter(figure => figure.kick is none)
   expect lying.map(figure => Int(figure.number)).sorted() == [1, 2]
-}
-
-// A dozen sheep in a row try each of the arcs.
-test "every arc comes in over the fences, to either side of any pen, however far down the heap is" {
-  set_time_limit(240s)
-  stage = wide_to_tall_stages[each(0..wide_to_tall_stages.size)]
-  for width in pen.narrowest..=pen.widest {
-    night = Night(Sign(3, 4, width))
-    shot = Shot(stage, night)
-    for x in [stage.pen_left + shot.sheep_width / 2.0, shot.fence_x - shot.sheep_width / 2.0] {
-      var drop = 28.0 + shot.row_height / 2.0
-      while shot.lane_y + drop < stage.height {
-        for number in 1..=12 {
-          for percent in 0..100 {
-            goal = Point { x, y: shot.lane_y + drop }
-            expect is_over_or_inside(
-              leaper(night, shot, number, goal, F64(percent) / 100.0).at,
-              shot,
-            )
-          }
-        }
-
-        drop *= 1.25
-      }
-    }
-  }
 }

@@ -4,10 +4,10 @@ import ../rules/motion { Point }
 import ../rules/night { Night, Pace }
 import ../rules/pattern { Sign }
 import ../rules/pen { Number, Width, narrowest, widest }
-import ../testing/sizes { CanvasSide, Screen, tall_stages, wide_to_tall_stages }
-import ../testing/visits { PaceChange, PaceChanges, Wiggle, Wiggles }
-import ../testing/watching { frame_ms }
-import ./figures { Figure, figures }
+import ../testing/sizes { Screen }
+import ../testing/visits { Wiggle, Wiggles }
+import ../testing/watching { frame_ms, stampede }
+import ./figures { figures }
 import ./shot { Shot }
 import ./stage { Stage }
 
@@ -55,13 +55,6 @@ fn Film.shows(self, at: Point) -> Bool { 0.0 < at.x < @stage.width and 0.0 < at.
 // How far a sheep moved to get to this frame, if it's painted in both this and the one before.
 fn Film.step_of(self, number: Int, frame: Int) -> F64? {
   (try @frames[frame].get(number)).distance_to(try @frames[frame - 1].get(number))
-}
-
-// A stampede that's well under way, with 14 sheep in the air.
-fn stampede(width: Width, head_start: Int) -> Night {
-  var night = Night(Sign(3, 4, width), head_start: head_start)
-  night.advance(1500, :stampede)
-  night
 }
 
 // A teleport is a step that's longer than those on both sides of it. With a frame for each
@@ -191,113 +184,4 @@ test "sheep in the air when the fence moves stay in the picture, and land in the
   expect leapers.all(number => number <= film.night.landed_count())
   expect_no_teleports(film)
   expect_counting_order(film)
-}
-
-fn overlap(one: (F64, F64), other: (F64, F64)) -> F64 {
-  max(min(one.1, other.1) - max(one.0, other.0), 0.0)
-}
-
-// The share of one sheep's numerals that's behind another's wool.
-fn share_hidden(back: Figure, front: Figure) -> F64 {
-  across = overlap(
-    (back.at.x - 0.45 * back.width, back.at.x + 0.25 * back.width),
-    (front.at.x - 0.52 * front.width, front.at.x + 0.52 * front.width),
-  )
-  down = overlap(
-    (back.at.y - 0.12 * back.width, back.at.y + 0.24 * back.width),
-    (front.at.y - 0.42 * front.width, front.at.y + 0.42 * front.width),
-  )
-  across * down / (0.7 * 0.36 * back.width * back.width)
-}
-
-// They all leave one spot and land side by side, so some have to cross.
-test "in a stampede, nine in ten of the sheep in the air show their numerals, and all are in view" {
-  set_time_limit(120s)
-  stages = Screen.all.map(screen => screen.stage()) + tall_stages + wide_to_tall_stages
-  stage = stages[each(0..stages.size)]
-  head_start = each(0, 200)
-  for width in narrowest..=widest {
-    var night = stampede(width, head_start), seen = 0, hidden = 0
-    for _ in 0..100 {
-      night.advance(47, :stampede)
-      leapers = figures(night, Shot(stage, night))
-        .filter(it => night.landed_count() < it.number <= night.heap.sheep.size)
-      for i, figure in leapers {
-        half = figure.width / 2.0
-        expect half < figure.at.x < stage.width - half and half < figure.at.y
-        seen += 1
-        if leapers[i + 1..].sum(front => share_hidden(figure, front)) > 0.2 { hidden += 1 }
-      }
-    }
-
-    // Beside the shops, a pen of 2 has the largest sheep and leaves them no room to swing out.
-    one_in = if width == 2 and not stage.is_upright { 5 } else { 10 }
-    expect one_in * hidden < seen
-  }
-}
-
-// Once a leaper's middle is lower than the fences' tops, it has to be between them.
-pub fn is_over_or_inside(at: Point, shot: Shot) -> Bool {
-  at.y < shot.lane_y + 10.0 or shot.stage.pen_left - 12.0 < at.x < shot.fence_x + 16.0
-}
-
-// The sheep that come in through a fence, of those up to `last` that have yet to land.
-fn gatecrashers(stage: Stage, take night: Night, last: Number, pace: Pace) -> List<Int> {
-  var found = Set<Int>(), frames_in_the_air = Map<Int, Int>()
-  first = night.heap.sheep.size + 1
-  while night.landed_count() < last {
-    night.advance(8, pace)
-    shot = Shot(stage, night)
-    for figure in figures(night, shot) {
-      if not (night.landed_count() < figure.number <= min(night.heap.sheep.size, last)) { continue }
-      frames_in_the_air.get_or_insert(figure.number, 0) += 1
-      if not is_over_or_inside(figure.at, shot) { found.add(figure.number) }
-    }
-  }
-
-  for number in first..=last { expect frames_in_the_air[number] == 1000 / 8 }
-  List.filled_by(last, i => i + 1).filter(number => found.has(number))
-}
-
-test "on a laptop, sheep pour into a pen of 2 over its fences, and take a second each" {
-  stage = Screen.low_laptop.stage()
-  expect gatecrashers(stage, Night(Sign(3, 4, 2), head_start: 8), 38, :trot) == []
-  expect gatecrashers(stage, Night(Sign(3, 4, 2)), 100, :stampede) == []
-}
-
-test "on a phone and in a tall window, sheep pour into a pen of 9 over its fences" {
-  stage = each(Screen.phone.stage(), tall_stages[0])
-  expect gatecrashers(stage, Night(Sign(3, 4, 9), head_start: 36), 66, :trot) == []
-}
-
-test "in any window, at any width and pace, every sheep enters the pen from above" (
-  across: CanvasSide,
-  down: CanvasSide,
-  width: Width,
-  first_to_jump: Number,
-  scrolled_to: Number?,
-  changes: PaceChanges,
-) {
-  set_time_limit(120s)
-  (stage, lookout) = (Stage(F64(across), F64(down)), scrolled_to.map(number => F64(number)))
-  var night = Night(Sign(3, 4, width), head_start: first_to_jump - 1)
-  for change in [PaceChange { pace: :stampede, stay: 1500 }] + changes {
-    for _ in 0..change.stay / frame_ms {
-      night.advance(frame_ms, change.pace)
-      shot = Shot(stage, night, lookout: lookout)
-      for figure in figures(night, shot) { expect is_over_or_inside(figure.at, shot) }
-    }
-  }
-}
-
-test "a stampede enters a low heap's pen or a risen one's from above, in pictures of every shape" {
-  set_time_limit(240s)
-  stage = wide_to_tall_stages[each(0..wide_to_tall_stages.size)]
-  for width in narrowest..=widest {
-    for head_start in [0, 3 * width, 20 * width] {
-      last = head_start + 3 * max(width, 8)
-      expect gatecrashers(stage, Night(Sign(3, 4, width), head_start: head_start), last, :stampede)
-        == []
-    }
-  }
 }

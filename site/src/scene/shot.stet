@@ -57,6 +57,9 @@ pub fn Shot.locate(self, spot: Point) -> Point {
   }
 }
 
+// Where the middle of a sheep in the line is.
+pub fn Shot.walking_y(self) -> F64 { @lane_y - 28.0 }
+
 // How far the view has risen.
 pub fn Shot.altitude(self) -> F64 { @ground_y - @stage.floor_y() }
 

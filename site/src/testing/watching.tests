@@ -1,5 +1,7 @@
 // Watches the heap as a visitor does, going by the figures that are painted in each frame.
 import ../rules/night { Night, Pace }
+import ../rules/pattern { Sign }
+import ../rules/pen { Width }
 import ../scene/figures { Figure, figures }
 import ../scene/shot { Shot }
 import ./sizes { Screen }
@@ -102,4 +104,11 @@ fn expect_the_view_to_ride_the_top(before: Sight, after: Sight) {
 // How many sheep would fit between the ground and the line.
 fn room_in(sight: Sight) -> F64 {
   (sight.shot.ground_y - sight.shot.lane_y) / sight.shot.row_height * F64(sight.width)
+}
+
+// A stampede that's well under way, with 14 sheep in the air.
+pub fn stampede(width: Width, head_start: Int) -> Night {
+  var night = Night(Sign(3, 4, width), head_start: head_start)
+  night.advance(1500, :stampede)
+  night
 }
