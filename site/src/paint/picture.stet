@@ -3,8 +3,8 @@ import browser
 import ../rules/counts { Keeper }
 import ../rules/night { Night }
 import ../scene/boasts { Ribbon }
-import ../scene/figures { figures }
 import ../scene/flying { placing_of }
+import ../scene/in_view { figures_in_view }
 import ../scene/poses { pose_of }
 import ../scene/shot { Shot }
 import ../scene/stage { Stage }
@@ -35,7 +35,7 @@ pub fn paint_picture(
   paint_gate(brush, shot)
   if has_hint { paint_hint(brush, shot) }
   if shot.is_at_top() { paint_ribbons(brush, shot, ribbons) }
-  for figure in figures(night, shot) { paint_sheep(brush, figure) }
+  for figure in figures_in_view(night, shot) { paint_sheep(brush, figure) }
   for (keeper, pose) in poses { paint_slap(brush, shot, keeper, pose) }
 
   // Sheep leap in front of the ribbons, but the heap mustn't bury them.

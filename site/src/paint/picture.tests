@@ -3,6 +3,7 @@ import test_tabs { BrowserTab, css, wait }
 import ../rules/pattern { Sign }
 import ../rules/pen { narrowest, widest }
 import ../rules/samples { Sample }
+import ../scene/figures { Figure }
 import ../testing/driving { open_paused, stampede_for }
 import ../testing/looking { coat_at, coat_by_arithmetic, rows_in_picture, stage_of }
 import ../testing/sizes { Screen }
@@ -10,7 +11,7 @@ import ../testing/sizes { Screen }
 with test_tabs
 
 // `last` is the number that belongs at the right of the top row.
-fn expect_coats_down_from(tab: BrowserTab, rows: [List<figures.Figure>], sign: Sign, last: Int) {
+fn expect_coats_down_from(tab: BrowserTab, rows: [List<Figure>], sign: Sign, last: Int) {
   stage = stage_of(tab)
   expect rows.size >= 3
   var number = last

@@ -12,7 +12,8 @@
 //
 // Where a failure lists sheep, their numbers modulo the number of arcs say which arc is at fault.
 // The rules pull against each other, so change one number by 10 at a time. When they all hold, run
-// paths.tests and paint/ribbons.tests too, and try more visits with `--for 5m` on leaps.tests.
+// paths.tests and paint/ribbons.tests too, and try more visits with `--for 5m` in place of
+// `--optimized`.
 import ../rules/motion { Point, mix }
 import ../rules/pen { Number }
 import ./shot { Shot }

@@ -11,8 +11,9 @@ import ../testing/sizes {
 }
 import ../testing/visits { Drags, PaceChange, PaceChanges }
 import ../testing/watching { frame_ms, stampede }
-import ./figures { Figure, figures }
+import ./figures { Figure }
 import ./flying { placing_of }
+import ./in_view { figures_in_view }
 import ./stage { Stage }
 
 // Once a leaper's middle is lower than the fences' tops, it has to be between them. These
@@ -28,7 +29,7 @@ fn gatecrashers(stage: Stage, take night: Night, last: Number, pace: Pace) -> Li
   while night.landed_count() < last {
     night.advance(8, pace)
     shot = Shot(stage, night)
-    for figure in figures(night, shot) {
+    for figure in figures_in_view(night, shot) {
       if not (night.landed_count() < figure.number <= min(night.heap.sheep.size, last)) { continue }
       frames_in_the_air.get_or_insert(figure.number, 0) += 1
       if not is_over_or_inside(figure.at, shot) { found.add(figure.number) }
@@ -65,7 +66,7 @@ test "in any window, at any width and pace, every sheep enters the pen from abov
     for _ in 0..change.stay / frame_ms {
       night.advance(frame_ms, change.pace)
       shot = Shot(stage, night, lookout: lookout)
-      for figure in figures(night, shot) { expect is_over_or_inside(figure.at, shot) }
+      for figure in figures_in_view(night, shot) { expect is_over_or_inside(figure.at, shot) }
     }
   }
 }
@@ -119,7 +120,7 @@ fn expect_clear_letters(stage: Stage, edit night: Night, ms: Int, pace: Pace?) {
   left = boxes.map(box => box.x).sorted()[0]
   for _ in 0..ms / frame_ms {
     night.advance(frame_ms, pace)
-    nearby = figures(night, Shot(stage, night))
+    nearby = figures_in_view(night, Shot(stage, night))
       .filter(it => it.at.y <= stage.lane_y and it.at.x + it.width >= left)
     expect nearby.filter(it => boxes.any(box => touches(it, box))).map(it => it.number) == []
   }
@@ -205,7 +206,7 @@ test "in a stampede, nine in ten of the sheep in the air show their numerals, an
     var night = stampede(width, head_start), seen = 0, hidden = 0
     for _ in 0..100 {
       night.advance(47, :stampede)
-      leapers = figures(night, Shot(stage, night))
+      leapers = figures_in_view(night, Shot(stage, night))
         .filter(it => night.landed_count() < it.number <= night.heap.sheep.size)
       for i, figure in leapers {
         half = figure.width / 2.0

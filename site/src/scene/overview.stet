@@ -2,7 +2,7 @@
 import ../rules/motion { Point }
 import ../rules/night { Night }
 import ../rules/pen { Number, flock_size, narrowest, widest }
-import ./figures { Figure, with_blinks }
+import ./figures { Figure, clambering_kick, with_blinks }
 import ./flying { ribbon_strip }
 import ./hanging { Area, Hanging }
 import ./stage { Stage }
@@ -69,6 +69,5 @@ fn Overview.figure_of(self, night: Night, number: Number) -> Figure {
     width += layer.share * layer.hanging.sheep_width()
   }
 
-  kick = 0.8 * (F64(night.heap.clock) / 45.0 + F64(number)).sin()
-  Figure { ..lying, at, width, mood: :startled, kick }
+  Figure { ..lying, at, width, mood: :startled, kick: clambering_kick(number, night.heap.clock) }
 }

@@ -7,7 +7,7 @@ import ../rules/pen { Number, Width, narrowest, widest }
 import ../testing/sizes { Screen }
 import ../testing/visits { Wiggle, Wiggles }
 import ../testing/watching { frame_ms, stampede }
-import ./figures { figures }
+import ./in_view { figures_in_view }
 import ./shot { Shot }
 import ./stage { Stage }
 
@@ -34,7 +34,7 @@ fn Film.new(screen: Screen, take night: Night, lookout: F64? = none) -> Film {
 fn Film.shot(self) -> Shot { Shot(@stage, @night, lookout: @lookout) }
 
 fn Film.frame(self) -> Frame {
-  Map.of(figures(@night, @shot()), figure => (Int(figure.number), figure.at))
+  Map.of(figures_in_view(@night, @shot()), figure => (Int(figure.number), figure.at))
 }
 
 fn Film.record(edit self) {

@@ -1,10 +1,10 @@
 // Lays out the poster that "Save" gives. The window has no say in it.
 import ../rules/counts { Keeper }
-import ../rules/motion { Point, quirk }
+import ../rules/motion { Point }
 import ../rules/night { Night }
 import ../rules/pen { Number }
 import ./boasts { Boast }
-import ./figures { Figure, resting_mood }
+import ./figures { Figure, resting_mood, resting_tilt }
 import ./flying { Placing }
 import ./hanging { Area, Hanging, hang }
 import ./stage { Stage }
@@ -83,7 +83,7 @@ fn Poster.figure_of(self, number: Number) -> Figure {
     at: @hanging.middle_of(number),
     width: @hanging.sheep_width(),
     mood: resting_mood(number, coat, (@hanging.boards.count - number) / @night.heap.width),
-    tilt: 0.12 * (quirk(number, 4) - 0.5),
+    tilt: resting_tilt(number),
   }
 }
 

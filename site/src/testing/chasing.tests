@@ -3,7 +3,8 @@
 import test_tabs { BrowserTab, wait }
 import ../rules/night { Night, Pace }
 import ../rules/pattern { Sign }
-import ../scene/figures { Figure, figures }
+import ../scene/figures { Figure }
+import ../scene/in_view { figures_in_view }
 import ../scene/shot { Shot }
 import ../scene/stage { Stage }
 import ./driving { open_paused }
@@ -50,4 +51,4 @@ pub fn Chase.run(edit self, ms: u16) {
 pub fn Chase.shot(self) -> Shot { Shot(@stage, @night) }
 
 // The sheep of the close view, from the back to the front.
-pub fn Chase.in_view(self) -> List<Figure> { figures(@night, @shot()) }
+pub fn Chase.in_view(self) -> List<Figure> { figures_in_view(@night, @shot()) }

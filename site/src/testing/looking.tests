@@ -4,7 +4,8 @@ import ../rules/counts { Keeper }
 import ../rules/night { Night }
 import ../rules/pattern { Sign }
 import ../rules/pen { Width }
-import ../scene/figures { Figure, figures }
+import ../scene/figures { Figure }
+import ../scene/in_view { figures_in_view }
 import ../scene/shot { Shot }
 import ../scene/stage { Stage }
 
@@ -48,7 +49,7 @@ pub fn rows_in_picture(tab: BrowserTab, width: Width, count: Int) -> List<List<F
   night = Night(Sign(2, 2, width), head_start: count)
   shot = Shot(stage_of(tab), night)
   var rows = List<List<Figure>>()
-  for figure in figures(night, shot).sorted_by(it => (it.at.y, it.at.x)) {
+  for figure in figures_in_view(night, shot).sorted_by(it => (it.at.y, it.at.x)) {
     if not (shot.lane_y < figure.at.y < shot.stage.height - shot.row_height / 2.0) { continue }
     if rows.is_empty() or rows[rows.size - 1][0].at.y != figure.at.y { rows.push([]) }
 

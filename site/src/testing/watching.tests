@@ -2,7 +2,8 @@
 import ../rules/night { Night, Pace }
 import ../rules/pattern { Sign }
 import ../rules/pen { Width }
-import ../scene/figures { Figure, figures }
+import ../scene/figures { Figure }
+import ../scene/in_view { figures_in_view }
 import ../scene/shot { Shot }
 import ./sizes { Screen }
 
@@ -23,7 +24,7 @@ pub fn Sight.new(screen: Screen, night: Night, lookout: F64? = none) -> Sight {
     width: night.heap.width,
     landed_count,
     is_settled: night.heap.is_settled(),
-    landed: figures(night, shot).filter(figure => figure.number <= landed_count),
+    landed: figures_in_view(night, shot).filter(figure => figure.number <= landed_count),
   }
 }
 
