@@ -25,11 +25,18 @@ main {
 .street canvas { position: absolute; inset: 0; width: 100%; height: 100%; outline-offset: -3px; touch-action: pinch-zoom; }
 .to-top { position: absolute; top: var(--ribbon-strip); left: 1rem; border-radius: 2rem; box-shadow: 0 2px 12px #000a; }
 
+/*
+ * This is where the knob hangs. --knob-x and --knob-y come from `knob_of` in src/scene/fences.stet.
+ * A narrow pen can bring it over to "Back to the top", so it stays below that button.
+ *
+ * --control-height is a button's height in Stet's look, and is larger on a touch screen. The look's
+ * guide doesn't list it, so if it goes, the knob's tests in src/handle.tests will fail.
+ */
 .fence {
   --knob-size: clamp(1.9rem, 4vw, 2.9rem);
   --below-to-top: calc(var(--ribbon-strip) + var(--control-height) + 0.4rem);
   position: absolute;
-  top: var(--knob-y);
+  top: max(var(--knob-y), var(--below-to-top));
   bottom: 0;
   left: min(var(--knob-x), 100% - 0.6 * var(--knob-size));
   width: 3rem;
@@ -38,11 +45,9 @@ main {
   cursor: ew-resize;
 }
 
-/* Where a narrow pen can bring the knob over to "Back to the top", it stays below that button. */
-.upright .fence { top: max(var(--knob-y), var(--below-to-top)); }
-
-@container (width < 26rem) {
-  .fence { top: max(var(--knob-y), var(--below-to-top)); }
+/* In a roomy picture with the pen beside the shops, the knob never comes near that button. */
+@container (width >= 26rem) {
+  .street:not(.upright) .fence { top: var(--knob-y); }
 }
 
 /* The brass knob. */

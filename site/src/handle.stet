@@ -1,7 +1,7 @@
 // The fence is painted on the canvas. This lies over it, to take the pointer and the keys.
 import extra/panes/divider { Divider }
 import ./rules/pen { narrowest, widest }
-import ./scene/flying { knob_of }
+import ./scene/fences { knob_of }
 import ./state
 
 pub var has_been_used = false

@@ -1,5 +1,6 @@
 // The pen's two fences, which grow with the heap, and the gate that the sheep jump.
 import browser
+import ../scene/fences { Fences }
 import ../scene/shot { Shot }
 import ./brush { Brush, rectangle }
 import ./colors { cream, dark_wood, ink, wood }
@@ -8,9 +9,9 @@ import ./stamps { Bounds, centered, stamp }
 const panel_height = 120.0
 
 pub fn paint_fences(brush: Brush, shot: Shot) {
-  top = shot.lane_y + 10.0
-  for x in [shot.stage.pen_left - 12.0, shot.fence_x + 16.0] {
-    stack(brush, shot, x, top, shot.ground_y + 8.0, panel_height, () => {
+  Fences { left_x, right_x, top, bottom } = Fences(shot)
+  for x in [left_x, right_x] {
+    stack(brush, shot, x, top, bottom, panel_height, () => {
       stamp(brush, "fence", centered(32.0, panel_height + 2.0), paint_panel)
     })
   }

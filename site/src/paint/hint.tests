@@ -1,4 +1,5 @@
 import test_tabs { BrowserTab, css, wait }
+import ../rules/motion { Point }
 import ../rules/night { Night }
 import ../rules/pattern { Sign }
 import ../rules/pen { Number, Width }
@@ -16,14 +17,14 @@ test "the hint is between the picture's sides, and above the heap however far th
 ) {
   night = Night(Sign(3, 4, width), head_start: count)
   sight = Sight(screen, night, lookout: scrolled_to.map(number => F64(number)))
-  hint = placing_of_hint(sight.shot)
+  hint = placing_of_hint(sight.shot, half_length)
   expect half_length * hint.size < hint.at.x < sight.shot.stage.width - half_length * hint.size
   for figure in sight.landed { expect hint.at.y + 28.0 * hint.size < figure.at.y }
 }
 
 // Whether there's gold along the line of its small letters.
 fn shows_hint(tab: BrowserTab, shot: Shot) -> Bool {
-  (hint, scale) = (placing_of_hint(shot), shot.stage.scale)
+  (hint, scale) = (placing_of_hint(shot, half_length), shot.stage.scale)
   colors = List.filled_by(60, i => {
     tab.color_at(css("canvas"), (hint.at.x + F64(i - 30)) * scale, hint.at.y * scale)
   })
@@ -65,7 +66,7 @@ test "where the hint is above the heap, leaping sheep pass in front of it" with 
   chase.set_pace(:stampede)
   for _ in 0..40 {
     chase.run(200)
-    (hint, in_view) = (placing_of_hint(chase.shot()), chase.in_view())
+    (hint, in_view) = (placing_of_hint(chase.shot(), half_length), chase.in_view())
     for i, figure in in_view {
       // This is about where `coat_at` looks, unless the sheep is in a somersault.
       (across, down) = (figure.at.x - hint.at.x, figure.at.y - 0.2 * figure.width - hint.at.y)

@@ -3,9 +3,9 @@ import browser
 import ../rules/counts { Keeper }
 import ../rules/night { Night }
 import ../scene/boasts { Ribbon }
-import ../scene/flying { between_the_portraits, portrait_at, ribbon_strip }
+import ../scene/flying { between_the_portraits, ribbon_strip }
 import ../scene/hanging { Hanging }
-import ../scene/overview { Overview }
+import ../scene/overview { Overview, portrait_at }
 import ../scene/poses { pose_of }
 import ../scene/shot { Shot }
 import ../scene/stage { Stage }

@@ -2,7 +2,7 @@
 import browser
 import ../rules/motion { ease_out, progress }
 import ../scene/boasts { Boast, Ribbon, fall_ms, unfurl_ms }
-import ../scene/flying { Placing }
+import ../scene/stage { Placing }
 import ./alphabet { width_of }
 import ./brush { Brush, rectangle }
 import ./colors { cream, gold, ink, paint_of, shade_of }

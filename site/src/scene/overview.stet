@@ -1,4 +1,5 @@
 // What a visitor sees after stepping back. It's worked out from the night, and keeps nothing.
+import ../rules/counts { Keeper }
 import ../rules/motion { Point }
 import ../rules/night { Night }
 import ../rules/pen { Number, flock_size, narrowest, widest }
@@ -70,4 +71,10 @@ fn Overview.figure_of(self, night: Night, number: Number) -> Figure {
   }
 
   Figure { ..lying, at, width, mood: :startled, kick: clambering_kick(number, night.heap.clock) }
+}
+
+// The keepers are in the strip above the boards, with their ribbons between them.
+pub fn portrait_at(keeper: Keeper, stage: Stage) -> Point {
+  reach = if stage.is_upright { 214.0 } else { 360.0 }
+  Point { x: stage.width / 2.0 + (if keeper == :baker { -reach } else { reach }), y: 56.0 }
 }

@@ -5,9 +5,8 @@ import ../rules/night { Night }
 import ../rules/pen { Number }
 import ./boasts { Boast }
 import ./figures { Figure, resting_mood, resting_tilt }
-import ./flying { Placing }
 import ./hanging { Area, Hanging, hang }
-import ./stage { Stage }
+import ./stage { Placing, Stage }
 
 // These are in pixels. Few sheep make a small poster, and many make a large one.
 const room_for_boards = Area { left: 0.0, top: 0.0, width: 2600.0, height: 1800.0 }

@@ -1,6 +1,7 @@
 // Fits the street and the pen into a canvas of any shape. Lengths are in the scene's own units,
 // from its top left corner.
 import ../rules/counts { Keeper }
+import ../rules/motion { Point }
 import ../rules/night { gap, station_of }
 import ../rules/pen { widest }
 
@@ -20,6 +21,9 @@ pub data Stage {
   pen_left: F64,
   pen_room: F64,  // The width of the widest pen.
 }
+
+// Where the middle of some lettering goes, and how large it is.
+pub data Placing { at: Point, size: F64 }
 
 pub fn Stage.new(pixels_across: F64, pixels_down: F64) -> Stage {
   (across, down) = (max(pixels_across, 1.0), max(pixels_down, 1.0))

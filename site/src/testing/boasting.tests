@@ -8,9 +8,11 @@ import ../rules/motion { Point }
 import ../rules/night { Night }
 import ../rules/pattern { Sign }
 import ../scene/boasts { Boast }
-import ../scene/flying { Placing, between_the_portraits, placing_of, portrait_at }
+import ../scene/flying { between_the_portraits, placing_of }
+import ../scene/overview { portrait_at }
 import ../scene/poses { Attitude }
 import ../scene/shot { Shot }
+import ../scene/stage { Placing }
 import ./looking { color_in, stage_of }
 
 fn alone(keeper: Keeper, words: Str) -> Boast { Boast { keeper, words, is_tied: false } }
