@@ -82,18 +82,18 @@ fn expect_a_poster(file: TestFile, sign: Sign, count: Int, boasts: [Str]) {
 
   // The plan only says where to look.
   (png, plan) = (Png(file.body), Poster(Night(sign, head_start: count)))
-  (stage, scale) = (plan.stage, plan.stage.scale)
+  (paper, scale) = (plan.paper, plan.scale)
   expect (F64(png.across), F64(png.down))
-    == ((stage.width * scale).round(), (stage.height * scale).round())
+    == ((paper.width * scale).round(), (paper.height * scale).round())
   var coats = ""
   for figure in plan.figures() {
-    coat = letter_for(png.color_at(pixel_on(stage, figure, -8.0, -21.0)))
+    coat = letter_for(png.color_at(pixel_on(scale, figure, -8.0, -21.0)))
     coats.add(coat)
 
     // A large poster's strokes are two pixels wide, so a dot can just miss. Five looks vote on it.
     looks = [(0.0, 0.0), (0.5, 0.0), (-0.5, 0.0), (0.0, 0.5), (0.0, -0.5)].map(((right, down)) => {
       digits = dots_on(coat, "{figure.number}", (x, y) => {
-        png.color_at(pixel_on(stage, figure, x + right, y + down))
+        png.color_at(pixel_on(scale, figure, x + right, y + down))
       })
 
       digits.map(dots => "{nearest_digit(dots)}").join("")

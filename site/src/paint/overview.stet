@@ -7,7 +7,6 @@ import ../scene/flying { between_the_portraits, ribbon_strip }
 import ../scene/hanging { Hanging }
 import ../scene/overview { Overview, portrait_at }
 import ../scene/poses { pose_of }
-import ../scene/shot { Shot }
 import ../scene/stage { Stage }
 import ./bedrooms { paint_portrait }
 import ./brush { Brush, rectangle }
@@ -20,7 +19,7 @@ import ./sky { paint_sky }
 pub fn paint_overview(canvas: HTMLCanvasElement, night: Night, stage: Stage, ribbons: [Ribbon]) {
   brush = brush_for(canvas, stage) else return
   whole = Overview(stage, night)
-  paint_sky(brush, night, Shot(stage, night, lookout: 0.0))
+  paint_sky(brush, night, stage.backdrop())
   for layer in whole.layers {
     brush.at(0.0, 0.0, () => {
       brush.fade(layer.share)

@@ -25,7 +25,7 @@ pub fn paint_picture(
   has_hint: Bool,
 ) {
   brush = brush_for(canvas, shot.stage) else return
-  paint_sky(brush, night, shot)
+  paint_sky(brush, night, shot.backdrop())
   poses = Keeper.all.map(keeper => (keeper, pose_of(night, ribbons, keeper)))
   paint_shops(brush, shot)
   for (keeper, pose) in poses { paint_bedroom(brush, shot, keeper, pose, night.seconds()) }

@@ -5,8 +5,7 @@ import ../rules/counts { Keeper }
 import ../rules/pattern { Sign }
 import ../scene/boasts { boast_of }
 import ../scene/poses { pose_of }
-import ../scene/poster { Poster, placing_on_poster }
-import ../scene/shot { Shot }
+import ../scene/poster { Poster, paper_middle, placing_on_poster, portrait_on_poster }
 import ./bedrooms { paint_portrait }
 import ./brush { Brush, rectangle }
 import ./colors { cream, gold, ink, shade_of }
@@ -17,26 +16,24 @@ import ./sheep { paint_sheep }
 import ./sky { paint_sky }
 
 pub fn paint_poster(sheet: Poster) -> HTMLCanvasElement {
-  (night, stage) = (sheet.night, sheet.stage)
+  (night, paper, scale) = (sheet.night, sheet.paper, sheet.scale)
   canvas = document.create_element("canvas")
-  canvas.width = (stage.width * stage.scale).round()
-  canvas.height = (stage.height * stage.scale).round()
+  canvas.width = (paper.width * scale).round()
+  canvas.height = (paper.height * scale).round()
   context = canvas.get_context("2d", alpha: false) else panic("a new canvas has a 2D context")
-  context.scale(stage.scale, stage.scale)
-  brush = Brush { context, density: stage.scale }
+  context.scale(scale, scale)
+  brush = Brush { context, density: scale }
 
-  paint_sky(brush, night, Shot(stage, night, lookout: 0.0))
-  brush.line(ink, 28.0, rectangle(0.0, 0.0, stage.width, stage.height))
-  brush.line(gold, 3.0, rectangle(14.0, 14.0, stage.width - 28.0, stage.height - 28.0))
-  brush.at(stage.width / 2.0, 0.0, () => paint_heading(brush, night.sign()))
+  paint_sky(brush, night, paper)
+  brush.line(ink, 28.0, rectangle(0.0, 0.0, paper.width, paper.height))
+  brush.line(gold, 3.0, rectangle(14.0, 14.0, paper.width - 28.0, paper.height - 28.0))
+  brush.at(paper_middle, 0.0, () => paint_heading(brush, night.sign()))
   for keeper in Keeper.all {
-    x = if keeper == :baker { 230.0 } else { stage.width - 230.0 }
-    brush.at(
-      x,
-      236.0,
-      scale: 1.4,
-      () => paint_portrait(brush, keeper, pose_of(night, [], keeper), 0.0),
-    )
+    (portrait, pose) = (portrait_on_poster(keeper), pose_of(night, [], keeper))
+    brush.at(portrait.at.x, portrait.at.y, scale: portrait.size, () => {
+      paint_portrait(brush, keeper, pose, 0.0)
+    })
+
     boast = boast_of(night, keeper) else continue
     placing = placing_on_poster(boast)
     brush.at(placing.at.x, placing.at.y, scale: placing.size, () => paint_boast(brush, boast))
@@ -45,7 +42,7 @@ pub fn paint_poster(sheet: Poster) -> HTMLCanvasElement {
   paint_boards(brush, sheet.hanging)
 
   // The sheep's stamps are sharpest at the size that they're copied at.
-  fine_brush = Brush { context, density: sheet.hanging.scale * stage.scale }
+  fine_brush = Brush { context, density: sheet.hanging.scale * scale }
   for figure in reverse sheet.figures() { paint_sheep(fine_brush, figure) }
   canvas
 }

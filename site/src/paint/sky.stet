@@ -3,6 +3,7 @@ import browser
 import ../rules/motion { mix, quirk }
 import ../rules/night { Night }
 import ../rules/pen { flock_size }
+import ../scene/backdrop { Backdrop }
 import ../scene/shot { Shot }
 import ./brush { Brush, circle, rectangle }
 import ./colors { cream, lamplight }
@@ -10,39 +11,40 @@ import ./stamps { Bounds, centered, stamp }
 
 const town_width = 640.0
 
-pub fn paint_sky(brush: Brush, night: Night, shot: Shot) {
+pub fn paint_sky(brush: Brush, night: Night, backdrop: Backdrop) {
   lateness = F64(night.heap.sheep.size) / F64(flock_size)
   dawn = lateness.powi(4)
   seconds = night.seconds()
-  paint_air(brush, shot, dawn)
-  paint_stars(brush, shot, seconds, 1.0 - 0.8 * dawn)
-  brush.at(shot.stage.width - 112.0, shot.stage.lane_y + mix(90.0, 260.0, lateness), () => {
+  paint_air(brush, backdrop, dawn)
+  paint_stars(brush, backdrop, seconds, 1.0 - 0.8 * dawn)
+  brush.at(backdrop.width - 112.0, backdrop.moon_ceiling + mix(90.0, 260.0, lateness), () => {
     stamp(brush, "moon", centered(220.0, 220.0), paint_moon)
   })
 
-  paint_wisps(brush, shot, seconds)
+  paint_wisps(brush, backdrop, seconds)
 
   // The town is far away, so it sinks more slowly than the ground does.
-  tile(brush, shot, shot.stage.floor_y() + 0.12 * shot.altitude(), "town", -200.0, paint_town)
-  tile(brush, shot, shot.ground_y + 36.0, "ground", -44.0, paint_ground)
+  town_y = backdrop.floor_y() + 0.12 * backdrop.altitude()
+  tile(brush, backdrop, town_y, "town", -200.0, paint_town)
+  tile(brush, backdrop, backdrop.ground_y + 36.0, "ground", -44.0, paint_ground)
 }
 
-fn paint_air(brush: Brush, shot: Shot, dawn: F64) {
-  air = brush.context.create_linear_gradient(0, 0, 0, shot.stage.height)
+fn paint_air(brush: Brush, backdrop: Backdrop, dawn: F64) {
+  air = brush.context.create_linear_gradient(0, 0, 0, backdrop.height)
   air.add_color_stop(0, blend([16.0, 17.0, 52.0], [70.0, 84.0, 156.0], dawn))
   air.add_color_stop(1, blend([66.0, 48.0, 108.0], [255.0, 176.0, 140.0], dawn))
   brush.context.fill_style = air
-  brush.context.fill_rect(0, 0, shot.stage.width + 1.0, shot.stage.height + 1.0)
+  brush.context.fill_rect(0, 0, backdrop.width + 1.0, backdrop.height + 1.0)
 }
 
 fn blend(from: [F64], to: [F64], share: F64) -> Text {
   "rgb({mix(from[0], to[0], share)} {mix(from[1], to[1], share)} {mix(from[2], to[2], share)})"
 }
 
-fn paint_stars(brush: Brush, shot: Shot, seconds: F64, brightness: F64) {
+fn paint_stars(brush: Brush, backdrop: Backdrop, seconds: F64, brightness: F64) {
   for star in 0..70 {
-    x = quirk(star, 1) * shot.stage.width
-    y = (quirk(star, 2) * shot.stage.height + 0.05 * shot.altitude()).floor_mod(shot.stage.height)
+    x = quirk(star, 1) * backdrop.width
+    y = (quirk(star, 2) * backdrop.height + 0.05 * backdrop.altitude()).floor_mod(backdrop.height)
     brush.at(x, y, scale: mix(0.2, 0.7, quirk(star, 3).powi(3)), () => {
       brush.fade(brightness * (0.65 + 0.35 * (1.3 * seconds + F64(star)).sin()))
       paint_sparkle(brush)
@@ -70,11 +72,11 @@ fn paint_moon(brush: Brush) {
   brush.oval("#8f7660", -5.0, 20.0, 3.5, 4.5)
 }
 
-fn paint_wisps(brush: Brush, shot: Shot, seconds: F64) {
-  (across, down) = (shot.stage.width + 400.0, shot.stage.height + 160.0)
+fn paint_wisps(brush: Brush, backdrop: Backdrop, seconds: F64) {
+  (across, down) = (backdrop.width + 400.0, backdrop.height + 160.0)
   for wisp in 0..5 {
     x = (quirk(wisp, 4) * across + seconds * mix(3.0, 8.0, quirk(wisp, 5))).floor_mod(across)
-    y = (F64(wisp) / 5.0 * down + 0.35 * shot.altitude()).floor_mod(down)
+    y = (F64(wisp) / 5.0 * down + 0.35 * backdrop.altitude()).floor_mod(down)
     brush.at(x - 200.0, y - 80.0, () => {
       stamp(brush, "wisp", centered(260.0, 100.0), it => {
         it.fill(
@@ -86,10 +88,10 @@ fn paint_wisps(brush: Brush, shot: Shot, seconds: F64) {
   }
 }
 
-// Repeats a picture across the stage. It stands on `y`, and reaches up to `top` from there.
-fn tile(brush: Brush, shot: Shot, y: F64, name: Str, top: F64, paint: fn(Brush)) {
+// Repeats a picture across the backdrop. It stands on `y`, and reaches up to `top` from there.
+fn tile(brush: Brush, backdrop: Backdrop, y: F64, name: Str, top: F64, paint: fn(Brush)) {
   bounds = Bounds { left: -1.0, top, width: town_width + 2.0, height: -top }
-  for repeat in 0..(shot.stage.width / town_width).ceil().to_int_clamped(0, 20) {
+  for repeat in 0..(backdrop.width / town_width).ceil().to_int_clamped(0, 20) {
     brush.at(F64(repeat) * town_width, y, () => stamp(brush, name, bounds, paint))
   }
 }

@@ -1,9 +1,6 @@
 // The whole sign is the heap, cut between rows into boards that stand side by side. Lengths here
 // are in hundredths of a sheep's width, across from the first board's left and up from the ground.
-import ./pen { Number, Width, place_of }
-
-pub const sheep_across = 100
-const sheep_up = 78
+import ./pen { Number, Width, place_of, sheep_across, sheep_up }
 
 // From the sheep to the outside of their frame, which leaves room for ears and wool.
 const margin = 28

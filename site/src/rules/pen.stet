@@ -5,6 +5,10 @@ pub const flock_size = 1000
 pub const narrowest = 2
 pub const widest = 20
 
+// A sheep's proportions, in the pen and on the boards alike.
+pub const sheep_across = 100
+pub const sheep_up = 78
+
 // The number that's painted on a sheep.
 pub type Number = Int where 1 <= it <= flock_size
 

@@ -1,7 +1,7 @@
 // Stands the boards in a part of a picture, with the sheep as large as fits.
-import ../rules/boards { Boards, sheep_across }
+import ../rules/boards { Boards }
 import ../rules/motion { Point }
-import ../rules/pen { Number, Width }
+import ../rules/pen { Number, Width, sheep_across }
 
 pub data Area { left: F64, top: F64, width: F64, height: F64 }
 

@@ -3,10 +3,11 @@ import ../rules/counts { Keeper }
 import ../rules/motion { Point }
 import ../rules/night { Night }
 import ../rules/pen { Number }
+import ./backdrop { Backdrop }
 import ./boasts { Boast }
 import ./figures { Figure, resting_mood, resting_tilt }
 import ./hanging { Area, Hanging, hang }
-import ./stage { Placing, Stage }
+import ./stage { Placing }
 
 // These are in pixels. Few sheep make a small poster, and many make a large one.
 const room_for_boards = Area { left: 0.0, top: 0.0, width: 2600.0, height: 1800.0 }
@@ -14,11 +15,16 @@ const widest_sheep = 120.0
 
 // These are in units, and a unit is a pixel or more.
 const paper_width = 1280.0
+pub const paper_middle = paper_width / 2.0
 const border = 64.0
 const pavement = 36.0
 
-// `night` is a still of the one that was saved.
-pub data Poster { night: Night, stage: Stage, hanging: Hanging }
+pub data Poster {
+  night: Night,  // A still of the one that was saved.
+  paper: Backdrop,
+  scale: F64,  // The file's pixels for each unit.
+  hanging: Hanging,
+}
 
 pub fn Poster.new(live_night: Night) -> Poster {
   require live_night.landed_count() > 0
@@ -44,14 +50,12 @@ pub fn Poster.new(live_night: Night) -> Poster {
     height: fitted.scale * F64(outline.top) / scale,
   }
 
+  height = room.top + room.height + pavement
+  moon_ceiling = room.top  // The lettering is above this.
   Poster {
     night: still,
-    stage: Stage {
-      ..Stage(paper_width, 720.0),
-      scale,
-      height: room.top + room.height + pavement,
-      lane_y: room.top,  // The moon goes by this, and has to be below the lettering.
-    },
+    paper: Backdrop(paper_width, height, moon_ceiling),
+    scale,
     hanging: hang(fitted.boards, room, none),
   }
 }
@@ -88,11 +92,17 @@ fn Poster.figure_of(self, number: Number) -> Figure {
 
 pub fn placing_on_poster(boast: Boast) -> Placing {
   if not boast.is_tied {
-    return Placing { at: Point { x: 640.0, y: 376.0 }, size: 1.2 }
+    return Placing { at: Point { x: paper_middle, y: 376.0 }, size: 1.2 }
   }
 
-  Placing {
-    at: Point { x: if boast.keeper == :baker { 345.0 } else { 935.0 }, y: 380.0 },
-    size: 1.1,
-  }
+  Placing { at: Point { x: on_the_side_of(boast.keeper, 295.0), y: 380.0 }, size: 1.1 }
+}
+
+pub fn portrait_on_poster(keeper: Keeper) -> Placing {
+  Placing { at: Point { x: on_the_side_of(keeper, 410.0), y: 236.0 }, size: 1.4 }
+}
+
+// The baker has the left of the paper, and the barber has the right.
+fn on_the_side_of(keeper: Keeper, from_the_middle: F64) -> F64 {
+  paper_middle + (if keeper == :baker { -from_the_middle } else { from_the_middle })
 }

@@ -9,10 +9,10 @@ test "for every width and tally, the sheep are 48 to 120 pixels wide, on a poste
     // A boast makes it taller, so this has one wherever a count can earn it.
     baker = [2, 3, 5, 7, 11].first_where(it => width % it == 0) else 2
     poster = Poster(Night(Sign(baker, 4, width), head_start: count))
-    stage = poster.stage
-    expect 48.0 <= poster.hanging.sheep_width() * stage.scale < 120.001
-    expect max(stage.width, stage.height) * stage.scale <= 4096.0
-    paper = Area { left: 0.0, top: 0.0, width: stage.width, height: stage.height }
+    (across, down) = (poster.paper.width, poster.paper.height)
+    expect 48.0 <= poster.hanging.sheep_width() * poster.scale < 120.001
+    expect max(across, down) * poster.scale <= 4096.0
+    paper = Area { left: 0.0, top: 0.0, width: across, height: down }
     expect poster.hanging.frames().all(frame => is_within(frame, paper))
   }
 }

@@ -2,10 +2,9 @@
 // once the heap has grown up to that, the ground sinks away.
 import ../rules/motion { Point }
 import ../rules/night { Night }
+import ../rules/pen { sheep_across, sheep_up }
+import ./backdrop { Backdrop }
 import ./stage { Stage }
-
-// A sheep's height, as a share of its width.
-const sheep_shape = 0.78
 
 // The least space between the line of sheep and the top of the heap.
 const headroom = 28.0
@@ -23,7 +22,7 @@ pub data Shot {
 // that isn't a distance, the same sheep stay in view when the pen changes width.
 pub fn Shot.new(stage: Stage, night: Night, lookout: F64? = none) -> Shot {
   sheep_width = stage.sheep_width(night.fence)
-  row_height = sheep_width * sheep_shape
+  row_height = sheep_width * (F64(sheep_up) / F64(sheep_across))
   needed = stage.lane_y + headroom + (night.landed_height() + 1.0) * row_height
   full_rise = lift_off((needed - stage.floor_y()) / row_height) * row_height
   rise = match lookout {
@@ -62,6 +61,8 @@ pub fn Shot.walking_y(self) -> F64 { @lane_y - 28.0 }
 
 // How far the view has risen.
 pub fn Shot.altitude(self) -> F64 { @ground_y - @stage.floor_y() }
+
+pub fn Shot.backdrop(self) -> Backdrop { Backdrop { ..@stage.backdrop(), ground_y: @ground_y } }
 
 pub fn Shot.is_at_top(self) -> Bool { @lane_y >= @stage.lane_y }
 

@@ -4,6 +4,7 @@ import ../rules/counts { Keeper }
 import ../rules/motion { Point }
 import ../rules/night { gap, station_of }
 import ../rules/pen { widest }
+import ./backdrop { Backdrop, ground_depth }
 
 // How far apart the sheep in the line are.
 pub const line_spacing = 68.0
@@ -50,7 +51,9 @@ pub fn Stage.new(pixels_across: F64, pixels_down: F64) -> Stage {
 }
 
 // Where the ground is until the view starts to rise.
-pub fn Stage.floor_y(self) -> F64 { @height - 30.0 }
+pub fn Stage.floor_y(self) -> F64 { @height - ground_depth }
+
+pub fn Stage.backdrop(self) -> Backdrop { Backdrop(@width, @height, @lane_y) }
 
 // The point of the line that's this far before the jump.
 pub fn Stage.line_x(self, distance: Int) -> F64 {

@@ -61,16 +61,16 @@ pub fn rows_in_picture(tab: BrowserTab, width: Width, count: Int) -> List<List<F
 }
 
 // The pixel at a point of a sheep, which is in hundredths of its width from its middle.
-pub fn pixel_on(stage: Stage, figure: Figure, x: F64, y: F64) -> (F64, F64) {
+pub fn pixel_on(scale: F64, figure: Figure, x: F64, y: F64) -> (F64, F64) {
   (cosine, sine, unit) = (figure.tilt.cos(), figure.tilt.sin(), figure.width / 100.0)
   (along, under) = (x * (1.0 + figure.squash), y * (1.0 - figure.squash))
   across = figure.at.x + (along * cosine - under * sine) * unit
   down = figure.at.y + (along * sine + under * cosine) * unit
-  (across * stage.scale, down * stage.scale)
+  (across * scale, down * scale)
 }
 
 pub fn color_on(tab: BrowserTab, stage: Stage, figure: Figure, x: F64, y: F64) -> TestColor {
-  (across, down) = pixel_on(stage, figure, x, y)
+  (across, down) = pixel_on(stage.scale, figure, x, y)
   tab.color_at(css("canvas"), across, down)
 }
 
