@@ -67,7 +67,7 @@ pub fn Shot.backdrop(self) -> Backdrop { Backdrop { ..@stage.backdrop(), ground_
 pub fn Shot.is_at_top(self) -> Bool { @lane_y >= @stage.lane_y }
 
 // Whether the view has any room to move up by `distance`, or down if that's negative.
-pub fn Shot.can_rise(self, distance: F64) -> Bool {
+pub fn Shot.can_scroll(self, distance: F64) -> Bool {
   if distance > 0.0 { not @is_at_top() } else { @altitude() > 0.0 }
 }
 

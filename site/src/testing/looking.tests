@@ -105,3 +105,10 @@ pub fn coat_by_arithmetic(sign: Sign, number: Int) -> Str {
 pub fn coats_up_to(count: Int, sign: Sign) -> Text {
   List.filled_by(count, i => coat_by_arithmetic(sign, i + 1)).join("")
 }
+
+// How many pixels the picture moves up by. The top of the fence goes with it.
+pub fn pixels_scrolled(tab: BrowserTab, scroll: fn()) -> F64 {
+  before = tab.bounding_box("The pen's fence").y
+  scroll()
+  before - tab.bounding_box("The pen's fence").y
+}
