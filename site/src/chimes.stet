@@ -1,7 +1,7 @@
 // A music box, which plays as the sheep land.
 import browser
-import ./rules/music { chord_for, full_volume }
-import ./rules/pen { flock_size }
+import ./rules/counts { Coat }
+import ./rules/music { chord_for, coats_to_ring, full_volume }
 import ./state
 
 pub var is_on = false
@@ -26,21 +26,26 @@ task ring_for_landings {
   // Turning the sound on plays the last sheep that landed.
   var rung = max(state.landed_count - 1, 0)
   loop {
-    // The speaker's clock can stand still, as when its device is waking up. Sheep that land
-    // meanwhile join the next chord, or they'd all start on top of the last one.
-    while Speaker.now() < @free_at { await sleep(least_gap) }
-
-    // Several can land in one frame. Of those that skip to dawn, only the last is heard.
-    first = if state.night.was_skipped { flock_size } else { rung + 1 }
-    count = max(state.landed_count + 1 - first, 0)
-    for note in chord_for(List.filled_by(count, i => state.sign.counts.coat_of(first + i))) {
-      Speaker.pluck(note.frequency, F64(note.loudness) / F64(full_volume))
-    }
-
-    if count > 0 { @free_at = Speaker.now() + F64(least_gap.ms()) / 1000.0 }
+    await wait_for_the_speaker()
+    play(coats_to_ring(state.night, rung))
     rung = state.landed_count
     await until state.landed_count != rung
   }
+}
+
+// The speaker's clock can stand still, as when its device is waking up. Sheep that land meanwhile
+// join the next chord, or they'd all start on top of the last one.
+fn wait_for_the_speaker() {
+  while Speaker.now() < @free_at { await sleep(least_gap) }
+}
+
+fn play(coats: [Coat]) {
+  if coats.is_empty() { return }
+  for note in chord_for(coats) {
+    Speaker.pluck(note.frequency, F64(note.loudness) / F64(full_volume))
+  }
+
+  @free_at = Speaker.now() + F64(least_gap.ms()) / 1000.0
 }
 
 // This is a port so that a test can hear what the page plays.

@@ -1,5 +1,6 @@
 // What's heard when sheep land. Each coat has its note, so the two counts play against each other.
 import ./counts { Coat }
+import ./night { Night }
 import ./pen { flock_size }
 
 // Loudness is in parts of this, so that it adds up exactly.
@@ -17,6 +18,16 @@ table notes_of(coat: Coat) -> List<Note> {
   :red   => [Note(261.6, 160_000)]
   :blue  => [Note(392.0, 130_000)]
   :gold  => [Note(261.6, 100_000), Note(392.0, 90_000), Note(659.3, 80_000), Note(1046.5, 50_000)]
+}
+
+// The sheep to be heard next, once those up to `rung` have been. Several can land in one frame, but
+// of those that skip to dawn, only the last is heard.
+pub fn coats_to_ring(night: Night, rung: Int) -> List<Coat> {
+  if night.was_skipped { return [night.counts.coat_of(flock_size)] }
+
+  // After "Start over", fewer have landed than were rung.
+  count = max(night.landed_count() - rung, 0)
+  List.filled_by(count, i => night.counts.coat_of(rung + 1 + i))
 }
 
 spec fn loudness_of(notes: [Note]) -> Int { notes.sum(note => Int(note.loudness)) }
