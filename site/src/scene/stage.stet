@@ -1,5 +1,6 @@
 // Fits the street and the pen into a canvas of any shape. Lengths are in the scene's own units,
-// from its top left corner.
+// from its top left corner. The sheep's arcs were chosen for these sizes, so before you change one,
+// read the top of leaps.stet.
 import ../rules/counts { Keeper }
 import ../rules/motion { Point }
 import ../rules/night { gap, station_of }
